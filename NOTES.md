@@ -1,0 +1,20 @@
+# Notes
+
+## Open questions
+- **Is an exact total of only a few events unreliable?** The spec says that too few draws are
+  "always" marked, so it is. Three failures that were all kept give exactly 3, with no error, and
+  with the warning. A few certain events can't show that no sampled ones were dropped beside them.
+- **How few is too few, and what dominates?** The spec gives no numbers. The defaults are fewer than
+  30 draws, and five draws whose scaling supplies over a quarter of an answer. A caller can change
+  the 30 and the quarter.
+
+## Rules that must always hold
+1. If nothing was sampled away, my whole-number totals are exact, however large, and their error is
+   zero.
+2. A bundle counts as one draw, however many events it holds.
+3. An answer that rests on too few draws is always marked as unreliable.
+4. Totals lean neither high nor low: over all the samples that could have been kept, they average
+   to the truth, and their stated errors match how much they really vary.
+5. I'm warned when a few heavily scaled events dominate an answer.
+6. A total that includes a sampled event is never called exact.
+7. A call that's refused changes nothing.
