@@ -1,0 +1,61 @@
+// A scaled-up total and its variance, by the Horvitz–Thompson estimator.
+//
+// Two operations cover every design. `kept_at` takes an amount back through one decision to keep
+// it, and `plus` joins amounts that were decided on separately. So a bundle is the sum of its
+// events, kept at the bundle's odds, and a label's total is the sum of its bundles.
+
+import ./event { Value }
+import ./odds { Odds }
+
+pub data Amount {
+  // The total of the values as they were recorded, with no scaling.
+  recorded: F64 = 0.0,
+  // The scaled-up total is `rounded` plus `rounding`, which is what the additions have lost.
+  rounded: F64 = 0.0,
+  rounding: F64 = 0.0,
+  variance: F64 = 0.0,
+  // The total itself, for as long as every value is whole and was certain to be kept.
+  exact: i128? = 0,
+  is_sampled: Bool = false,
+}
+
+pub fn Amount.of(value: Value) -> Amount {
+  number = value.to_float()
+  Amount { recorded: number, rounded: number, exact: value.to_int().map(whole => i128(whole)) }
+}
+
+pub fn Amount.scaled(self) -> F64 {
+  if @exact is some(whole) { F64(whole) } else { @rounded + @rounding }
+}
+
+pub fn Amount.kept_at(self, odds: Odds) -> Amount {
+  if odds.is_certain() { return self }
+
+  // The variance from inner stages is scaled once, and not squared, because the square of the
+  // total already holds the rest of it.
+  total = @scaled()
+  Amount {
+    recorded: @recorded,
+    rounded: odds.scale() * total,
+    variance: odds.scale() * @variance + odds.unit_variance() * total * total,
+    exact: none,
+    is_sampled: true,
+  }
+}
+
+pub fn Amount.plus(self, other: Amount) -> Amount {
+  Amount {
+    recorded: @recorded + other.recorded,
+    rounded: @rounded + other.rounded,
+    rounding: @rounding + other.rounding + lost_in_adding(@rounded, other.rounded),
+    variance: @variance + other.variance,
+    // It would take 2^64 events to overflow this.
+    exact: if @exact is some(ours) and other.exact is some(theirs) { ours + theirs } else { none },
+    is_sampled: @is_sampled or other.is_sampled,
+  }
+}
+
+// The part of a + b that rounding drops, as in Neumaier's summation.
+fn lost_in_adding(a: F64, b: F64) -> F64 {
+  if a.abs() >= b.abs() { (a - (a + b)) + b } else { (b - (a + b)) + a }
+}
