@@ -1,0 +1,80 @@
+// An estimate, and whether it can be relied on.
+
+import ./standards { Standards, z_score }
+
+pub data Estimate {
+  value: F64,
+  // The total itself, if it's of whole numbers and nothing in it was sampled. Past 2^53, `value`
+  // is only the nearest float to this.
+  exact: i128? = none,
+  standard_error: F64,
+  // The error range, at the confidence that the tally was given.
+  low: F64,
+  high: F64,
+  // How many draws it rests on. If anything in it was sampled, only those that add to its error
+  // count, since no number of certain events says anything about the ones that were dropped.
+  draws: Int,
+}
+
+pub table Warning | reason: Str {
+  too_few_draws   | "too few draws"
+  overflow        | "too large for a float"
+}
+
+// This is a variant, and not a flag beside the estimate, so that a caller can't overlook it.
+pub type Answer = reliable(Estimate) | unreliable(Estimate, List<Warning>)
+
+// Returns an estimate with its error range.
+pub fn estimate_around(
+  value: F64,
+  standard_error: F64,
+  draws: Int,
+  standards: Standards,
+) -> Estimate {
+  margin = z_score(standards.confidence) * standard_error
+  Estimate { value, standard_error, low: value - margin, high: value + margin, draws }
+}
+
+// Every answer is made here.
+pub fn judge(estimate: Estimate, standards: Standards) -> Answer {
+  var warnings = List<Warning>()
+  if estimate.draws < standards.min_draws { warnings.push(:too_few_draws) }
+  if not (estimate.low.is_finite() and estimate.high.is_finite()) { warnings.push(:overflow) }
+  if warnings.is_empty() { :reliable(estimate) } else { :unreliable(estimate, warnings) }
+}
+
+pub fn Answer.even_if_unreliable(self) -> Estimate {
+  match self {
+    :reliable(estimate) | :unreliable(estimate, _) => estimate
+  }
+}
+
+pub fn Answer.warnings(self) -> List<Warning> {
+  match self {
+    :reliable(_) => []
+    :unreliable(_, warnings) => warnings
+  }
+}
+
+pub Estimate is Shown {
+  fn text(self) -> Text {
+    if @exact is some(whole) { return "exactly {whole}" }
+    if not (0.0 < @standard_error < F64.infinity()) { return "{@value}" }
+
+    // Digits past the error's first two would be noise, and `to_fixed` goes up to 100 places.
+    places = (1.0 - @standard_error.log10().floor()).to_int_clamped(0, 100)
+    "{@value.to_fixed(places)} ({@low.to_fixed(places)} to {@high.to_fixed(places)})"
+  }
+}
+
+pub Answer is Shown {
+  fn text(self) -> Text {
+    match self {
+      :reliable(estimate) => "{estimate}"
+      :unreliable(estimate, warnings) => {
+        reasons = warnings.map(warning => warning.reason).join(", ")
+        "{estimate} [unreliable: {reasons}]"
+      }
+    }
+  }
+}
