@@ -1,8 +1,79 @@
 // Estimates counts, sums, averages and ratios from events that were kept at differing odds.
+//
+//     var tally = Tally.new()
+//     tally.add(Event { labels: ["request"], value: :whole(512) }, Odds.one_in(1000))
+//     tally.add(Event { labels: ["request", "failed"], value: :whole(80) }, Odds.certain())
+//     requests = tally.count("request")
 
 pub module
 
-import ./core/odds
+import ./core/answer { judge }
+import ./core/bundle { subtotals_by_label }
+import ./core/event as event_types
+import ./core/odds as odds_types
+import ./core/standards as standards_types
+import ./core/total { Total }
 
-pub type Odds = odds.Odds
-pub type BadOdds = odds.BadOdds
+pub type Odds = odds_types.Odds
+pub type BadOdds = odds_types.BadOdds
+pub type Event = event_types.Event
+pub type Value = event_types.Value
+pub type Standards = standards_types.Standards
+pub type Confidence = standards_types.Confidence
+pub type MinDraws = standards_types.MinDraws
+pub type Answer = answer.Answer
+pub type Estimate = answer.Estimate
+pub type Warning = answer.Warning
+
+// Running totals for each label. It keeps no events, so its size depends only on the labels.
+pub type Tally { pub readonly standards: Standards, by_label: Map<Text, LabelTotals> = Map() }
+
+type LabelTotals { count: Total = Total {}, sum: Total = Total {} }
+
+// The event at this position in its bundle has a value that's infinite or not a number.
+pub data NotFinite { position: Int }
+
+NotFinite is Shown {
+  fn text(self) -> Text { "the value of event {@position} isn't a finite number" }
+}
+
+pub fn Tally.new(standards: Standards = Standards {}) -> Tally { Tally { standards } }
+
+// Records an event that was kept by itself.
+pub fn Tally.add(edit self, take event: Event, odds: Odds) fails NotFinite {
+  @add_bundle([event], odds)
+}
+
+// Records events that one decision kept together, such as the spans of a trace. Pass them all in
+// one call, since each call counts as a separate draw.
+pub fn Tally.add_bundle(edit self, events: [Event], odds: Odds) fails NotFinite {
+  if events.find_where(event => not event.value.to_float().is_finite()) is some(position) {
+    fail NotFinite { position }
+  }
+
+  subtotals = subtotals_by_label(events)
+  for label, subtotal in subtotals {
+    edit totals = @by_label.get_or_insert(label, LabelTotals {})
+    totals.count.add_draw(subtotal.count.kept_at(odds))
+    totals.sum.add_draw(subtotal.sum.kept_at(odds))
+  }
+}
+
+// Returns the labels in the order that they first arrived.
+pub fn Tally.labels(self) -> List<Text> { @by_label.keys() }
+
+// Estimates how many events had this label, including those that were dropped.
+pub fn Tally.count(self, label: Str) -> Answer {
+  total = @totals(label).count
+  estimate = total.estimate(@standards)
+
+  // There can't have been fewer events than were recorded.
+  judge(Estimate { ..estimate, low: max(estimate.low, total.amount.recorded) }, @standards)
+}
+
+// Estimates the sum of the values of the events that had this label.
+pub fn Tally.sum(self, label: Str) -> Answer {
+  judge(@totals(label).sum.estimate(@standards), @standards)
+}
+
+fn Tally.totals(self, label: Str) -> LabelTotals { @by_label.get(label) else LabelTotals {} }

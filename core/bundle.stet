@@ -1,0 +1,32 @@
+// Adds up a bundle's events for each label, so that the bundle can be treated as one draw.
+
+import ./amount { Amount }
+import ./event { Event }
+
+// What some events add to a label, scaled by their own odds but not yet by their bundle's.
+pub data Subtotal { count: Amount = Amount {}, sum: Amount = Amount {} }
+
+pub fn Subtotal.of(event: Event) -> Subtotal {
+  Subtotal {
+    count: Amount.of(:whole(1)).kept_at(event.own_odds),
+    sum: Amount.of(event.value).kept_at(event.own_odds),
+  }
+}
+
+fn Subtotal.plus(self, other: Subtotal) -> Subtotal {
+  Subtotal { count: @count.plus(other.count), sum: @sum.plus(other.sum) }
+}
+
+pub fn subtotals_by_label(events: [Event]) -> Map<Text, Subtotal> {
+  var subtotals = Map<Text, Subtotal>()
+  for event in events { add_event(edit subtotals, event) }
+  subtotals
+}
+
+fn add_event(edit subtotals: Map<Text, Subtotal>, event: Event) {
+  addition = Subtotal.of(event)
+  for label in Set.of(event.labels) {
+    edit subtotal = subtotals.get_or_insert(label, Subtotal {})
+    subtotal = subtotal.plus(addition)
+  }
+}

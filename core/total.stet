@@ -1,0 +1,35 @@
+// The running count or sum of one label.
+
+import ./amount { Amount }
+import ./answer { Estimate, estimate_around }
+import ./standards { Standards }
+
+pub data Total {
+  amount: Amount = Amount {},
+  bundles: Int = 0,
+  // The bundles that added to the variance.
+  uncertain_bundles: Int = 0,
+}
+
+// Adds all that one bundle holds for this total, already scaled up.
+pub fn Total.add_draw(edit self, draw: Amount) {
+  @amount = @amount.plus(draw)
+  @bundles += 1
+  if draw.variance > 0.0 { @uncertain_bundles += 1 }
+}
+
+pub fn Total.estimate(self, standards: Standards) -> Estimate {
+  value = @amount.scaled()
+  if @amount.is_sampled {
+    estimate_around(value, @amount.variance.sqrt(), @uncertain_bundles, standards)
+  } else {
+    Estimate {
+      value,
+      exact: @amount.exact,
+      standard_error: 0.0,
+      low: value,
+      high: value,
+      draws: @bundles,
+    }
+  }
+}

@@ -1,0 +1,14 @@
+import sampled { Event, Odds, Tally }
+
+pub fn event(label: Str, value: Int = 1) -> Event {
+  Event { labels: [label], value: :whole(value) }
+}
+
+// Records the same event as several separate draws.
+pub fn add_many(edit tally: Tally, times: Int, repeated: Event, one_in: Int) {
+  for _ in 0..times { tally.add(repeated, Odds.one_in(one_in)) }
+}
+
+pub fn is_close(actual: F64, expected: F64) -> Bool {
+  (actual - expected).abs() <= 1e-9 * max(1.0, expected.abs())
+}
