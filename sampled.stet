@@ -21,6 +21,7 @@ pub type Value = event_types.Value
 pub type Standards = standards_types.Standards
 pub type Confidence = standards_types.Confidence
 pub type MinDraws = standards_types.MinDraws
+pub type HeavyShare = standards_types.HeavyShare
 pub type Answer = answer.Answer
 pub type Estimate = answer.Estimate
 pub type Warning = answer.Warning
@@ -68,12 +69,14 @@ pub fn Tally.count(self, label: Str) -> Answer {
   estimate = total.estimate(@standards)
 
   // There can't have been fewer events than were recorded.
-  judge(Estimate { ..estimate, low: max(estimate.low, total.amount.recorded) }, @standards)
+  low = max(estimate.low, total.amount.recorded)
+  judge(Estimate { ..estimate, low }, total.doubts(@standards), @standards)
 }
 
 // Estimates the sum of the values of the events that had this label.
 pub fn Tally.sum(self, label: Str) -> Answer {
-  judge(@totals(label).sum.estimate(@standards), @standards)
+  total = @totals(label).sum
+  judge(total.estimate(@standards), total.doubts(@standards), @standards)
 }
 
 fn Tally.totals(self, label: Str) -> LabelTotals { @by_label.get(label) else LabelTotals {} }

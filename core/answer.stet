@@ -18,6 +18,7 @@ pub data Estimate {
 
 pub table Warning | reason: Str {
   too_few_draws   | "too few draws"
+  dominated       | "dominated by a few heavily scaled draws"
   overflow        | "too large for a float"
 }
 
@@ -35,10 +36,11 @@ pub fn estimate_around(
   Estimate { value, standard_error, low: value - margin, high: value + margin, draws }
 }
 
-// Every answer is made here.
-pub fn judge(estimate: Estimate, standards: Standards) -> Answer {
+// Every answer is made here. `doubts` are the warnings that the estimate doesn't show by itself.
+pub fn judge(estimate: Estimate, doubts: [Warning], standards: Standards) -> Answer {
   var warnings = List<Warning>()
   if estimate.draws < standards.min_draws { warnings.push(:too_few_draws) }
+  warnings.extend(doubts)
   if not (estimate.low.is_finite() and estimate.high.is_finite()) { warnings.push(:overflow) }
   if warnings.is_empty() { :reliable(estimate) } else { :unreliable(estimate, warnings) }
 }

@@ -5,10 +5,14 @@ pub type Confidence = F64 where 0.0 < it < 1.0
 // One draw can't show how much draws vary.
 pub type MinDraws = Int where it >= 2
 
+pub type HeavyShare = F64 where 0.0 < it <= 1.0
+
 pub data Standards {
   // The share of samples whose range should hold the true answer.
   confidence: Confidence = 0.95,
   min_draws: MinDraws = 30,
+  // The most of a total that may come from scaling up its five heaviest draws.
+  max_heavy_share: HeavyShare = 0.25,
 }
 
 // How many standard errors a range reaches to each side, which is 1.96 for 95%.

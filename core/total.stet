@@ -1,7 +1,8 @@
 // The running count or sum of one label.
 
 import ./amount { Amount }
-import ./answer { Estimate, estimate_around }
+import ./answer { Estimate, Warning, estimate_around }
+import ./heaviest { Heaviest }
 import ./standards { Standards }
 
 pub data Total {
@@ -9,6 +10,9 @@ pub data Total {
   bundles: Int = 0,
   // The bundles that added to the variance.
   uncertain_bundles: Int = 0,
+  // A draw is weighed by what scaling added to it, so a large value that was certain weighs
+  // nothing.
+  heaviest: Heaviest = Heaviest.new(),
 }
 
 // Adds all that one bundle holds for this total, already scaled up.
@@ -16,6 +20,7 @@ pub fn Total.add_draw(edit self, draw: Amount) {
   @amount = @amount.plus(draw)
   @bundles += 1
   if draw.variance > 0.0 { @uncertain_bundles += 1 }
+  @heaviest.offer((draw.scaled() - draw.recorded).abs())
 }
 
 pub fn Total.estimate(self, standards: Standards) -> Estimate {
@@ -31,5 +36,13 @@ pub fn Total.estimate(self, standards: Standards) -> Estimate {
       high: value,
       draws: @bundles,
     }
+  }
+}
+
+pub fn Total.doubts(self, standards: Standards) -> List<Warning> {
+  if @heaviest.sum() > standards.max_heavy_share * @amount.scaled().abs() {
+    [:dominated]
+  } else {
+    []
   }
 }

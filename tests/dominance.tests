@@ -1,0 +1,54 @@
+import sampled { Odds, Standards, Tally }
+import ./helpers { add_many, event }
+
+// It estimates 2,000 requests, whose values add up to 2,000.
+fn lightly_sampled(standards: Standards = Standards {}) -> Tally {
+  var tally = Tally.new(standards)
+  add_many(edit tally, 1000, event("request"), one_in: 2)
+  tally
+}
+
+test "one event at long odds dominates a count" {
+  var tally = lightly_sampled()
+  expect tally.count("request") is :reliable(_)
+  tally.add(event("request"), Odds.one_in(1000))
+  expect tally.count("request").warnings() == [:dominated]
+}
+
+test "one large sampled value of either sign dominates a sum, but not the count" {
+  var tally = lightly_sampled()
+  tally.add(event("request", each(5000, -5000)), Odds.one_in(2))
+  expect tally.sum("request").warnings() == [:dominated]
+  expect tally.count("request") is :reliable(_)
+}
+
+test "a large value that was certain to be kept doesn't dominate" {
+  var tally = lightly_sampled()
+  tally.add(event("request", 1_000_000), Odds.certain())
+  expect tally.sum("request") is :reliable(_)
+}
+
+test "large certain values that cancel don't hide a heavy draw" {
+  var tally = lightly_sampled()
+  for value in [1_000_000, -1_000_000] { tally.add(event("request", value), Odds.certain()) }
+  tally.add(event("request"), Odds.one_in(1000))
+  expect tally.sum("request").warnings() == [:dominated]
+}
+
+test "a bundle of light events is one heavy draw" {
+  var tally = lightly_sampled()
+  tally.add_bundle(List.filled(2000, event("request")), Odds.one_in(2))
+  expect tally.count("request").warnings() == [:dominated]
+}
+
+test "many draws at the same long odds don't dominate" {
+  var tally = lightly_sampled()
+  add_many(edit tally, 30, event("request"), one_in: 1_000_000)
+  expect tally.count("request") is :reliable(_)
+}
+
+test "the caller can allow a larger share" {
+  var tally = lightly_sampled(Standards { max_heavy_share: 0.5 })
+  tally.add(event("request"), Odds.one_in(1000))
+  expect tally.count("request") is :reliable(_)
+}
