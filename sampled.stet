@@ -11,6 +11,8 @@ import ./core/answer { judge }
 import ./core/bundle { subtotals_by_label }
 import ./core/event as event_types
 import ./core/odds as odds_types
+import ./core/pairs { Pairs }
+import ./core/ratio { divide }
 import ./core/standards as standards_types
 import ./core/total { Total }
 
@@ -27,7 +29,11 @@ pub type Estimate = answer.Estimate
 pub type Warning = answer.Warning
 
 // Running totals for each label. It keeps no events, so its size depends only on the labels.
-pub type Tally { pub readonly standards: Standards, by_label: Map<Text, LabelTotals> = Map() }
+pub type Tally {
+  pub readonly standards: Standards,
+  by_label: Map<Text, LabelTotals> = Map(),
+  pairs: Pairs = Pairs.new(),
+}
 
 type LabelTotals { count: Total = Total {}, sum: Total = Total {} }
 
@@ -53,6 +59,7 @@ pub fn Tally.add_bundle(edit self, events: [Event], odds: Odds) fails NotFinite 
   }
 
   subtotals = subtotals_by_label(events)
+  @pairs.add_bundle(events, subtotals, odds)
   for label, subtotal in subtotals {
     edit totals = @by_label.get_or_insert(label, LabelTotals {})
     totals.count.add_draw(subtotal.count.kept_at(odds))
@@ -77,6 +84,12 @@ pub fn Tally.count(self, label: Str) -> Answer {
 pub fn Tally.sum(self, label: Str) -> Answer {
   total = @totals(label).sum
   judge(total.estimate(@standards), total.doubts(@standards), @standards)
+}
+
+// Estimates the mean value of the events that had this label. Returns none if none were recorded.
+pub fn Tally.average(self, label: Str) -> Answer? {
+  totals = @totals(label)
+  divide(totals.sum, totals.count, @pairs.spread(label, :sum, :count), @standards)
 }
 
 fn Tally.totals(self, label: Str) -> LabelTotals { @by_label.get(label) else LabelTotals {} }

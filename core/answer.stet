@@ -16,10 +16,12 @@ pub data Estimate {
   draws: Int,
 }
 
-pub table Warning | reason: Str {
-  too_few_draws   | "too few draws"
-  dominated       | "dominated by a few heavily scaled draws"
-  overflow        | "too large for a float"
+pub table Warning       | reason: Str {
+  too_few_draws         | "too few draws"
+  dominated             | "dominated by a few heavily scaled draws"
+  denominator_near_zero | "the denominator's range includes zero"
+  no_spread             | "the draws are too alike to show the error"
+  overflow              | "too large for a float"
 }
 
 // This is a variant, and not a flag beside the estimate, so that a caller can't overlook it.

@@ -3,6 +3,8 @@
 import ./amount { Amount }
 import ./event { Event }
 
+pub type Measure = count | sum
+
 // What some events add to a label, scaled by their own odds but not yet by their bundle's.
 pub data Subtotal { count: Amount = Amount {}, sum: Amount = Amount {} }
 
@@ -10,6 +12,13 @@ pub fn Subtotal.of(event: Event) -> Subtotal {
   Subtotal {
     count: Amount.of(:whole(1)).kept_at(event.own_odds),
     sum: Amount.of(event.value).kept_at(event.own_odds),
+  }
+}
+
+pub fn Subtotal.scaled(self, measure: Measure) -> F64 {
+  match measure {
+    :count => @count.scaled()
+    :sum => @sum.scaled()
   }
 }
 

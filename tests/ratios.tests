@@ -1,0 +1,53 @@
+import sampled { Answer, Event, Odds, Tally }
+import ./helpers { add_many, event, is_close }
+
+fn average(tally: Tally, label: Str) -> Answer {
+  tally.average(label) else panic("the test recorded this label")
+}
+
+test "an average weighs each event by its odds" {
+  var tally = Tally.new()
+  add_many(edit tally, 99, event("latency", 10), one_in: 100)
+  add_many(edit tally, 100, event("latency", 1010), one_in: 1)
+  expect "{average(tally, "latency")}" == "20.00 (18.06 to 21.94)"
+}
+
+test "an average of nothing is none" { expect Tally.new().average("latency") is none }
+
+test "an unsampled average has no error" {
+  var tally = Tally.new()
+  for value in 1..=40 { tally.add(event("latency", value), Odds.certain()) }
+  expect average(tally, "latency") is :reliable(mean)
+    and mean.value == 20.5
+    and mean.standard_error == 0.0
+}
+
+test "an average's error isn't lost beside a large offset" {
+  offset = each(0, 1_000_000_000)
+  var tally = Tally.new()
+  for value in [9, 11] {
+    add_many(edit tally, 50, event("time", offset + value), one_in: 10)
+  }
+
+  expect average(tally, "time") is :reliable(mean)
+    and mean.standard_error.is_near(F64.sqrt(0.009), 1e-6)
+}
+
+test "a sample whose values are all the same isn't taken to have no error" {
+  var tally = Tally.new()
+  add_many(edit tally, 1000, Event { labels: ["size"], value: :real(0.1) }, one_in: 7)
+  expect average(tally, "size").warnings() == [:no_spread]
+}
+
+test "an average inherits the warnings of its sum and its count" {
+  var tally = Tally.new()
+  add_many(edit tally, 1000, event("rarely nonzero", 0), one_in: 2)
+  add_many(edit tally, 29, event("rarely nonzero", 1), one_in: 2)
+  expect average(tally, "rarely nonzero").warnings() == [:too_few_draws]
+
+  for label in ["heavy sum", "heavy count"] { add_many(edit tally, 1000, event(label), one_in: 2) }
+  tally.add(event("heavy sum", 5000), Odds.one_in(2))
+  tally.add(event("heavy count", 0), Odds.one_in(1000))
+  expect average(tally, "heavy sum").warnings() == [:dominated]
+  expect average(tally, "heavy count").warnings() == [:dominated]
+}
