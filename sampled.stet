@@ -12,14 +12,18 @@ import ./core/bundle { subtotals_by_label }
 import ./core/event as event_types
 import ./core/odds as odds_types
 import ./core/pairs { Pairs }
+import ./core/quantity as quantity_types
 import ./core/ratio { divide }
 import ./core/standards as standards_types
 import ./core/total { Total }
+
+pub type Measure = quantity_types.Measure
 
 pub type Odds = odds_types.Odds
 pub type BadOdds = odds_types.BadOdds
 pub type Event = event_types.Event
 pub type Value = event_types.Value
+pub type Quantity = quantity_types.Quantity
 pub type Standards = standards_types.Standards
 pub type Confidence = standards_types.Confidence
 pub type MinDraws = standards_types.MinDraws
@@ -44,7 +48,27 @@ NotFinite is Shown {
   fn text(self) -> Text { "the value of event {@position} isn't a finite number" }
 }
 
+// This label is needed as a denominator, and wasn't declared as one before its events arrived.
+pub data Undeclared { label: Text }
+
+Undeclared is Shown {
+  fn text(self) -> Text {
+    "{@label} has to be declared as a denominator before its first event"
+  }
+}
+
 pub fn Tally.new(standards: Standards = Standards {}) -> Tally { Tally { standards } }
+
+// Lets `ratio` divide other labels' totals by this label's. It has to come before the label's first
+// event, since a ratio's error depends on which labels were sampled together. It can be repeated.
+pub fn Tally.declare_denominator(edit self, label: Str) fails Undeclared {
+  if @is_too_late_to_declare(label) { fail Undeclared { label } }
+  @pairs.declare_denominator(label)
+}
+
+fn Tally.is_too_late_to_declare(self, label: Str) -> Bool {
+  @by_label.has(label) and not @pairs.is_denominator(label)
+}
 
 // Records an event that was kept by itself.
 pub fn Tally.add(edit self, take event: Event, odds: Odds) fails NotFinite {
@@ -72,7 +96,7 @@ pub fn Tally.labels(self) -> List<Text> { @by_label.keys() }
 
 // Estimates how many events had this label, including those that were dropped.
 pub fn Tally.count(self, label: Str) -> Answer {
-  total = @totals(label).count
+  total = @total(:count(label))
   estimate = total.estimate(@standards)
 
   // There can't have been fewer events than were recorded.
@@ -82,14 +106,31 @@ pub fn Tally.count(self, label: Str) -> Answer {
 
 // Estimates the sum of the values of the events that had this label.
 pub fn Tally.sum(self, label: Str) -> Answer {
-  total = @totals(label).sum
+  total = @total(:sum(label))
   judge(total.estimate(@standards), total.doubts(@standards), @standards)
 }
 
 // Estimates the mean value of the events that had this label. Returns none if none were recorded.
-pub fn Tally.average(self, label: Str) -> Answer? {
-  totals = @totals(label)
-  divide(totals.sum, totals.count, @pairs.spread(label, :sum, :count), @standards)
+pub fn Tally.average(self, label: Str) -> Answer? { @quotient(:sum(label), :count(label)) }
+
+// Estimates one total over another, as in `ratio(:count("failed"), :count("request"))`. If their
+// labels differ, the denominator's has to have been declared. Returns none if its total is zero.
+pub fn Tally.ratio(self, numerator: Quantity, denominator: Quantity) -> Answer? fails Undeclared {
+  if not @pairs.follows(numerator.label(), denominator.label()) {
+    fail Undeclared { label: denominator.label() }
+  }
+
+  @quotient(numerator, denominator)
 }
 
-fn Tally.totals(self, label: Str) -> LabelTotals { @by_label.get(label) else LabelTotals {} }
+fn Tally.quotient(self, numerator: Quantity, denominator: Quantity) -> Answer? {
+  divide(@total(numerator), @total(denominator), @pairs.spread(numerator, denominator), @standards)
+}
+
+fn Tally.total(self, quantity: Quantity) -> Total {
+  totals = @by_label.get(quantity.label()) else return Total {}
+  match quantity.measure() {
+    :count => totals.count
+    :sum => totals.sum
+  }
+}

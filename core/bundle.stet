@@ -2,8 +2,7 @@
 
 import ./amount { Amount }
 import ./event { Event }
-
-pub type Measure = count | sum
+import ./quantity { Measure }
 
 // What some events add to a label, scaled by their own odds but not yet by their bundle's.
 pub data Subtotal { count: Amount = Amount {}, sum: Amount = Amount {} }

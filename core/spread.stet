@@ -6,21 +6,23 @@
 // slope that fits best and the squares around it, as Welford's method does for a mean.
 
 pub type Spread {
-  // The weighted sums of x × x and x × y.
+  // The weighted sums of x × x, x × y and y × y.
   xx: F64,
   xy: F64,
+  yy: F64,
   // The weighted sum of (y - slope × x)².
   residual: F64,
 }
 
-pub fn Spread.new() -> Spread { Spread { xx: 0.0, xy: 0.0, residual: 0.0 } }
+pub fn Spread.new() -> Spread { Spread { xx: 0.0, xy: 0.0, yy: 0.0, residual: 0.0 } }
 
 pub fn Spread.of_draw(numerator: F64, denominator: F64, weight: F64) -> Spread {
   xx = weight * denominator * denominator
+  yy = weight * numerator * numerator
   if xx == 0.0 {
-    Spread { xx, xy: 0.0, residual: weight * numerator * numerator }
+    Spread { xx, xy: 0.0, yy, residual: yy }
   } else {
-    Spread { xx, xy: weight * denominator * numerator, residual: 0.0 }
+    Spread { xx, xy: weight * denominator * numerator, yy, residual: 0.0 }
   }
 }
 
@@ -32,7 +34,18 @@ pub fn Spread.merge(edit self, other: Spread) {
 
   @xx += other.xx
   @xy += other.xy
+  @yy += other.yy
   @residual += other.residual
+}
+
+// Takes a spread of the draws that have both y and x, and adds those that have only one of them.
+// `all_y` is of every draw that has y, and `all_x` of every draw that has x.
+pub fn Spread.add_unpaired(edit self, all_y: Spread, all_x: Spread) {
+  // The larger sums add the same terms in the same order, with others between them. So rounding
+  // can't make these differences negative, and they're exactly zero if every draw has both.
+  xx = all_x.xx - @xx
+  yy = all_y.yy - @yy
+  @merge(Spread { xx, xy: 0.0, yy, residual: yy })
 }
 
 // Returns the sum of weight × (y - ratio × x)².

@@ -1,4 +1,4 @@
-import sampled { Answer, Event, Odds, Tally }
+import sampled { Answer, Event, Odds, Tally, Undeclared }
 import ./helpers { add_many, event, is_close }
 
 fn average(tally: Tally, label: Str) -> Answer {
@@ -50,4 +50,56 @@ test "an average inherits the warnings of its sum and its count" {
   tally.add(event("heavy count", 0), Odds.one_in(1000))
   expect average(tally, "heavy sum").warnings() == [:dominated]
   expect average(tally, "heavy count").warnings() == [:dominated]
+}
+
+fn over_requests() -> Tally {
+  var tally = Tally.new()
+  tally.declare_denominator("request")
+  tally
+}
+
+fn per_request(tally: Tally, label: Str) -> Answer {
+  tally.ratio(:count(label), :count("request")) else panic("the test recorded requests")
+}
+
+test "a failure rate is uncertain even if every failure was kept" {
+  var tally = over_requests()
+  add_many(edit tally, 99, event("request"), one_in: 100)
+  add_many(edit tally, 100, Event { labels: ["request", "failed"] }, one_in: 1)
+  expect "{per_request(tally, "failed")}" == "0.01000 (0.00806 to 0.01194)"
+}
+
+test "labels that are kept together have a steadier ratio than labels that are kept apart" {
+  var together = over_requests(), apart = over_requests()
+  for trace_number in 0..100 {
+    queries = List.filled(if trace_number % 2 == 0 { 4 } else { 6 }, event("query"))
+    together.add_bundle(queries + [event("request")], Odds.one_in(10))
+    apart.add_bundle(queries, Odds.one_in(10))
+    apart.add(event("request"), Odds.one_in(10))
+  }
+
+  expect is_close(per_request(together, "query").even_if_unreliable().standard_error.powi(2), 0.009)
+  expect is_close(per_request(apart, "query").even_if_unreliable().standard_error.powi(2), 0.459)
+}
+
+test "a ratio over another label needs a declaration before that label's events" {
+  var tally = over_requests()
+  tally.add(Event { labels: ["request", "failed"] }, Odds.certain())
+  tally.declare_denominator("request")
+  expect tally.declare_denominator("failed") fails Undeclared { label: "failed" }
+  expect tally.ratio(:count("request"), :count("failed")) fails Undeclared { label: "failed" }
+  expect tally.ratio(:sum("failed"), :count("failed")) == tally.average("failed")
+}
+
+test "a ratio over zero is none, and one over what may be zero is unreliable" {
+  var tally = over_requests()
+  expect tally.ratio(:count("failed"), :count("request")) is none
+  for value in [1, -1] {
+    add_many(edit tally, 5000, event("request", value), one_in: 10)
+  }
+
+  expect tally.ratio(:count("request"), :sum("request")) is none
+  add_many(edit tally, 50, event("request"), one_in: 10)
+  expect tally.ratio(:count("request"), :sum("request"))
+    is some(:unreliable(_, [:denominator_near_zero]))
 }

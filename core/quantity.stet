@@ -1,0 +1,19 @@
+// Names for the totals that are kept for each label.
+
+pub type Measure = count | sum
+
+// One of a label's totals, as the numerator or the denominator of a ratio.
+pub type Quantity = count(Text) | sum(Text)
+
+pub fn Quantity.label(self) -> Str {
+  match self {
+    :count(label) | :sum(label) => label
+  }
+}
+
+pub fn Quantity.measure(self) -> Measure {
+  match self {
+    :count(_) => :count
+    :sum(_) => :sum
+  }
+}
