@@ -7,6 +7,9 @@
 - **How few is too few, and what dominates?** The spec gives no numbers. The defaults are fewer than
   30 draws, and five draws whose scaling supplies over a quarter of an answer. A caller can change
   the 30 and the quarter.
+- **How does the package know that nothing was sampled away?** It can't see a dropped event. A label
+  is taken as unsampled if all of its recorded events were certain, unless the caller declared it as
+  sampled. A label with no events is taken as unsampled only if the whole tally is.
 
 ## Rules that must always hold
 1. If nothing was sampled away, my whole-number totals are exact, however large, and their error is

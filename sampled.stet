@@ -8,7 +8,7 @@
 pub module
 
 import ./core/answer { judge }
-import ./core/bundle { subtotals_by_label }
+import ./core/bundle { is_sampled, subtotals_by_label }
 import ./core/event as event_types
 import ./core/odds as odds_types
 import ./core/pairs { Pairs }
@@ -37,6 +37,8 @@ pub type Tally {
   pub readonly standards: Standards,
   by_label: Map<Text, LabelTotals> = Map(),
   pairs: Pairs = Pairs.new(),
+  declared_sampled: Set<Text> = Set(),
+  has_seen_sampling: Bool = false,
 }
 
 type LabelTotals { count: Total = Total {}, sum: Total = Total {} }
@@ -70,6 +72,10 @@ fn Tally.is_too_late_to_declare(self, label: Str) -> Bool {
   @by_label.has(label) and not @pairs.is_denominator(label)
 }
 
+// Says that some of this label's events are sampled. Without it, a quiet spell in which all of
+// those were dropped would look like an exact total of the ones that are always kept.
+pub fn Tally.declare_sampled(edit self, label: Str) { @declared_sampled.add(label) }
+
 // Records an event that was kept by itself.
 pub fn Tally.add(edit self, take event: Event, odds: Odds) fails NotFinite {
   @add_bundle([event], odds)
@@ -82,6 +88,7 @@ pub fn Tally.add_bundle(edit self, events: [Event], odds: Odds) fails NotFinite 
     fail NotFinite { position }
   }
 
+  if is_sampled(events, odds) { @has_seen_sampling = true }
   subtotals = subtotals_by_label(events)
   @pairs.add_bundle(events, subtotals, odds)
   for label, subtotal in subtotals {
@@ -128,9 +135,16 @@ fn Tally.quotient(self, numerator: Quantity, denominator: Quantity) -> Answer? {
 }
 
 fn Tally.total(self, quantity: Quantity) -> Total {
-  totals = @by_label.get(quantity.label()) else return Total {}
-  match quantity.measure() {
+  totals = @by_label.get(quantity.label()) else LabelTotals {}
+  total = match quantity.measure() {
     :count => totals.count
     :sum => totals.sum
   }
+
+  if @may_have_lost_events(quantity.label()) { total.as_sampled() } else { total }
+}
+
+// A dropped event leaves no trace, so a label can be sampled though none of its events show it.
+fn Tally.may_have_lost_events(self, label: Str) -> Bool {
+  @declared_sampled.has(label) or (@has_seen_sampling and not @by_label.has(label))
 }

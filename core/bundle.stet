@@ -2,6 +2,7 @@
 
 import ./amount { Amount }
 import ./event { Event }
+import ./odds { Odds }
 import ./quantity { Measure }
 
 // What some events add to a label, scaled by their own odds but not yet by their bundle's.
@@ -23,6 +24,11 @@ pub fn Subtotal.scaled(self, measure: Measure) -> F64 {
 
 fn Subtotal.plus(self, other: Subtotal) -> Subtotal {
   Subtotal { count: @count.plus(other.count), sum: @sum.plus(other.sum) }
+}
+
+// Whether anything in a bundle that was kept at these odds might have been dropped.
+pub fn is_sampled(events: [Event], odds: Odds) -> Bool {
+  not odds.is_certain() or events.any(event => not event.own_odds.is_certain())
 }
 
 pub fn subtotals_by_label(events: [Event]) -> Map<Text, Subtotal> {

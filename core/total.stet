@@ -23,6 +23,11 @@ pub fn Total.add_draw(edit self, draw: Amount) {
   @heaviest.offer((draw.scaled() - draw.recorded).abs())
 }
 
+// The same total, for a label that may have had events dropped.
+pub fn Total.as_sampled(self) -> Total {
+  Total { ..self, amount: Amount { ..@amount, exact: none, is_sampled: true } }
+}
+
 pub fn Total.estimate(self, standards: Standards) -> Estimate {
   value = @amount.scaled()
   if @amount.is_sampled {

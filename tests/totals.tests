@@ -87,3 +87,19 @@ test "a sum that outgrows a float says so, and leaves the count alone" {
   expect tally.sum("huge").warnings().has(:overflow)
   expect tally.count("huge") is :reliable(_)
 }
+
+test "a label that's declared as sampled isn't exact just because only certain events arrived" {
+  var tally = Tally.new()
+  tally.declare_sampled("request")
+  add_many(edit tally, 40, Event { labels: ["request", "failed"] }, one_in: 1)
+  expect "{tally.count("request")}" == "40 [unreliable: too few draws]"
+  expect "{tally.count("failed")}" == "exactly 40"
+}
+
+test "a label that never arrived is exactly zero only while nothing has been sampled" {
+  var tally = Tally.new()
+  tally.add(event("request"), Odds.certain())
+  expect "{tally.count("rare")}" == "exactly 0 [unreliable: too few draws]"
+  tally.add(event("request"), Odds.one_in(2))
+  expect "{tally.count("rare")}" == "0 [unreliable: too few draws]"
+}
