@@ -1,7 +1,7 @@
 // How totals move together. A ratio's error can't be worked out from the errors of its two totals,
 // since a draw that adds to both moves the ratio less than it moves either.
 
-import ./bundle { Subtotal, subtotals_by_label }
+import ./bundle { Subtotal }
 import ./event { Event }
 import ./odds { Odds }
 import ./quantity { Measure, Quantity }
@@ -30,10 +30,10 @@ pub fn Pairs.is_denominator(self, label: Str) -> Bool { @by_denominator.has(labe
 pub fn Pairs.add_bundle(edit self, events: [Event], subtotals: Map<Text, Subtotal>, odds: Odds) {
   // These weights are the two terms of the variance in `Amount.kept_at`.
   if not odds.is_certain() { @add_decision(subtotals, odds.unit_variance()) }
-  for at, event in events {
+  for event in events {
     if event.own_odds.is_certain() { continue }
     weight = odds.scale() * event.own_odds.unit_variance()
-    @add_decision(subtotals_by_label(events[at..at + 1]), weight)
+    @add_decision(Map.of(event.labels, label => (label, Subtotal.unscaled(event))), weight)
   }
 }
 

@@ -103,3 +103,10 @@ test "a ratio over zero is none, and one over what may be zero is unreliable" {
   expect tally.ratio(:count("request"), :sum("request"))
     is some(:unreliable(_, [:denominator_near_zero]))
 }
+
+test "an event's own odds count once toward a ratio's error" {
+  var tally = over_requests()
+  thinned = Event { labels: ["query"], own_odds: Odds.one_in(2) }
+  tally.add_bundle([event("request"), thinned], Odds.certain())
+  expect is_close(per_request(tally, "query").even_if_unreliable().standard_error, F64.sqrt(2.0))
+}
