@@ -1,0 +1,108 @@
+// Samples populations whose true totals are known, so these tests rely on no formula.
+
+import random
+import sampled { Answer, Event, Odds, Tally }
+import ./helpers { is_close }
+
+// One way that the sampling could have gone so far.
+data Outcome<T: Owned> { chance: F64, kept: T }
+
+// Every subset of these events, each given as its value and its own odds.
+fn thinnings(events: [(Int, Int)]) -> List<Outcome<List<Event>>> {
+  var outcomes: List<Outcome<List<Event>>> = [Outcome { chance: 1.0, kept: [] }]
+  for (value, one_in) in events {
+    event = Event { labels: ["a"], value: :whole(value), own_odds: Odds.one_in(one_in) }
+    for before in replace(edit outcomes, []) {
+      chance = before.chance / F64(one_in)
+      outcomes.push(Outcome { chance, kept: before.kept + [event] })
+      outcomes.push(Outcome { chance: before.chance - chance, kept: before.kept })
+    }
+  }
+
+  outcomes
+}
+
+fn offer_bundle(edit outcomes: List<Outcome<Tally>>, one_in: Int, events: [(Int, Int)]) {
+  for before in replace(edit outcomes, []) {
+    chance = before.chance / F64(one_in)
+    outcomes.push(Outcome { chance: before.chance - chance, kept: before.kept })
+    for thinning in thinnings(events) {
+      var tally = before.kept
+      tally.add_bundle(thinning.kept, Odds.one_in(one_in))
+      outcomes.push(Outcome { chance: chance * thinning.chance, kept: tally })
+    }
+  }
+}
+
+test "over every possible sample, a sum and its variance average to the truth" {
+  var outcomes: List<Outcome<Tally>> = [Outcome { chance: 1.0, kept: Tally.new() }]
+  offer_bundle(edit outcomes, 10, [(5, 1), (7, 3), (-2, 2)])
+  offer_bundle(edit outcomes, 1, [(11, 1), (4, 5)])
+  offer_bundle(edit outcomes, 3, [(20, 4), (1, 4)])
+
+  var mean = 0.0, real_variance = 0.0, stated_variance = 0.0
+  for outcome in outcomes {
+    sum = outcome.kept.sum("a").even_if_unreliable()
+    mean += outcome.chance * sum.value
+    real_variance += outcome.chance * (sum.value - 46.0).powi(2)
+    stated_variance += outcome.chance * sum.standard_error.powi(2)
+  }
+
+  expect is_close(mean, 46.0)
+  expect is_close(stated_variance, real_variance)
+}
+
+// A trace's queries are all slow or all fast, which is what makes bundles matter.
+fn make_trace(edit rng: random.Rng) -> List<Event> {
+  labels: List<Text> = if rng.chance(0.02) { ["request", "failed"] } else { ["request"] }
+  pace = 1 + rng.below(50)
+  var events: List<Event> = [Event { labels }]
+  for _ in 0..rng.below(8) {
+    events.push(Event {
+      labels: ["query"],
+      value: :whole(pace + rng.below(5)),
+      own_odds: Odds.one_in(2),
+    })
+  }
+
+  events
+}
+
+fn sample(traces: [List<Event>], edit rng: random.Rng) -> Tally {
+  var tally = Tally.new()
+  tally.declare_denominator("request")
+  for events in traces {
+    one_in = if events[0].labels.has("failed") { 1 } else { 20 }
+    if rng.below(one_in) != 0 { continue }
+    kept = events.filter(event => rng.chance(1.0 / event.own_odds.scale()))
+    tally.add_bundle(kept, Odds.one_in(one_in))
+  }
+
+  tally
+}
+
+fn covers(answer: Answer?, truth: F64) -> Bool {
+  answer is some(:reliable(estimate)) and estimate.low <= truth <= estimate.high
+}
+
+test "about 95% of ranges hold the truth" {
+  var rng = random.new(1)
+  traces = List.filled_by(4000, _ => make_trace(edit rng))
+  failures = F64(traces.count(events => events[0].labels.has("failed")))
+  queries = F64(traces.sum(events => events.size - 1))
+  time = traces.sum(events => events.sum(event => event.value.to_float()))
+  tallies = List.filled_by(500, _ => sample(traces, edit rng))
+
+  // Of 500, 475 should, give or take three standard deviations.
+  for covered in [
+    tallies.count(tally => covers(tally.count("query"), queries)),
+    tallies.count(tally => covers(tally.sum("query"), time)),
+    tallies.count(tally => covers(tally.average("query"), time / queries)),
+    tallies.count(tally => covers(tally.ratio(:sum("query"), :count("request")), time / 4000.0)),
+    tallies.count(
+      tally => covers(tally.ratio(:count("failed"), :count("request")), failures / 4000.0)
+    ),
+  ] {
+    expect 460 <= covered <= 490
+  }
+}
