@@ -1,0 +1,37 @@
+// Times the package on many events, on many labels and on one very large bundle.
+
+import sampled { Event, Odds, Tally }
+
+fn main() {
+  var tally = Tally.new()
+  tally.declare_denominator("request")
+  odds = Odds.one_in(1000)
+
+  timed("10,000,000 single events over 100 routes", () => {
+    for n in 0..10_000_000 { tally.add(request(n, n % 100), odds) }
+  })
+
+  timed("1,000,000 bundles of 10 events", () => {
+    for n in 0..1_000_000 { tally.add_bundle(List.filled(10, request(n, n % 100)), odds) }
+  })
+
+  timed("one bundle with 1,000,000 labels", () => {
+    tally.add_bundle(List.filled_by(1_000_000, n => request(n, n)), odds)
+  })
+
+  timed("a ratio for each of those labels", () => {
+    reliable =
+      tally.labels().count(label => tally.ratio(:sum(label), :sum("request")) is some(:reliable(_)))
+    Console.print("{reliable} ratios are reliable")
+  })
+}
+
+fn request(bytes: Int, route: Int) -> Event {
+  Event { labels: ["request", "/route/{route}"], value: :whole(bytes) }
+}
+
+fn timed<E>(title: Str, work: fn() fails E) fails E {
+  start = Clock.monotonic()
+  work()
+  Console.print("{title}: {Clock.monotonic() - start}")
+}
