@@ -41,7 +41,7 @@ pub type Tally {
   has_seen_sampling: Bool = false,
 }
 
-type LabelTotals { count: Total = Total {}, sum: Total = Total {} }
+type LabelTotals { count: Total = Total.new(), sum: Total = Total.new() }
 
 // The event at this position in its bundle has a value that's infinite or not a number.
 pub data NotFinite { position: Int }

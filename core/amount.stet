@@ -7,17 +7,20 @@
 import ./event { Value }
 import ./odds { Odds }
 
-pub data Amount {
+pub type Amount {
   // The total of the values as they were recorded, with no scaling.
-  recorded: F64 = 0.0,
+  pub readonly recorded: F64 = 0.0,
   // The scaled-up total is `rounded` plus `rounding`, which is what the additions have lost.
   rounded: F64 = 0.0,
   rounding: F64 = 0.0,
-  variance: F64 = 0.0,
+  pub readonly variance: F64 = 0.0,
   // The total itself, for as long as every value is whole and was certain to be kept.
-  exact: i128? = 0,
-  is_sampled: Bool = false,
+  pub readonly exact: i128? = 0,
+  pub readonly is_sampled: Bool = false,
 }
+  claim if @is_sampled { @exact is none }
+
+pub fn Amount.zero() -> Amount { Amount {} }
 
 pub fn Amount.of(value: Value) -> Amount {
   number = value.to_float()
@@ -42,6 +45,8 @@ pub fn Amount.kept_at(self, odds: Odds) -> Amount {
     is_sampled: true,
   }
 }
+
+pub fn Amount.as_sampled(self) -> Amount { Amount { ..self, exact: none, is_sampled: true } }
 
 pub fn Amount.plus(self, other: Amount) -> Amount {
   Amount {

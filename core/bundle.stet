@@ -2,11 +2,12 @@
 
 import ./amount { Amount }
 import ./event { Event }
+import ./meaning { has_label, is_whole_and_unthinned, leaves_exact, whole_part, whole_total }
 import ./odds { Odds }
 import ./quantity { Measure }
 
 // What some events add to a label.
-pub data Subtotal { count: Amount = Amount {}, sum: Amount = Amount {} }
+pub data Subtotal { count: Amount = Amount.zero(), sum: Amount = Amount.zero() }
 
 pub fn Subtotal.unscaled(event: Event) -> Subtotal {
   Subtotal { count: Amount.of(:whole(1)), sum: Amount.of(event.value) }
@@ -16,10 +17,10 @@ fn Subtotal.kept_at(self, odds: Odds) -> Subtotal {
   Subtotal { count: @count.kept_at(odds), sum: @sum.kept_at(odds) }
 }
 
-pub fn Subtotal.scaled(self, measure: Measure) -> F64 {
+pub fn Subtotal.amount(self, measure: Measure) -> Amount {
   match measure {
-    :count => @count.scaled()
-    :sum => @sum.scaled()
+    :count => @count
+    :sum => @sum
   }
 }
 
@@ -34,15 +35,61 @@ pub fn is_sampled(events: [Event], odds: Odds) -> Bool {
 
 // The subtotals are scaled by the events' own odds, but not yet by the bundle's.
 pub fn subtotals_by_label(events: [Event]) -> Map<Text, Subtotal> {
+  claim every label: Text { adds_up(result, events, label) }
+
   var subtotals = Map<Text, Subtotal>()
-  for event in events { add_event(edit subtotals, event) }
+  for at, event in events {
+    invariant every label: Text { adds_up(subtotals, events[..at], label) }
+
+    add_event(edit subtotals, event)
+  }
+
   subtotals
 }
 
 fn add_event(edit subtotals: Map<Text, Subtotal>, event: Event) {
+  claim every label: Text {
+    subtotals.has(label) == ((old subtotals).has(label) or event.labels.has(label))
+  }
+
+  claim every label: Text {
+    before = subtotal_of(old subtotals, label)
+    after = subtotal_of(subtotals, label)
+    has_gained(before.count, after.count, event, label, :count)
+      and has_gained(before.sum, after.sum, event, label, :sum)
+  }
+
   addition = Subtotal.unscaled(event).kept_at(event.own_odds)
   for label in Set.of(event.labels) {
     edit subtotal = subtotals.get_or_insert(label, Subtotal {})
     subtotal = subtotal.plus(addition)
   }
+}
+
+spec fn subtotal_of(subtotals: Map<Text, Subtotal>, label: Str) -> Subtotal {
+  subtotals.get(label) else Subtotal {}
+}
+
+spec fn adds_up(subtotals: Map<Text, Subtotal>, events: [Event], label: Str) -> Bool {
+  subtotals.has(label) == has_label(events, label)
+    and is_total_of(subtotal_of(subtotals, label).count, events, label, :count)
+    and is_total_of(subtotal_of(subtotals, label).sum, events, label, :sum)
+}
+
+spec fn is_total_of(amount: Amount, events: [Event], label: Str, measure: Measure) -> Bool {
+  (amount.exact is not none) == is_whole_and_unthinned(events, label, measure)
+    and if amount.exact is some(whole) { whole == whole_total(events, label, measure) }
+}
+
+spec fn has_gained(
+  before: Amount,
+  after: Amount,
+  event: Event,
+  label: Str,
+  measure: Measure,
+) -> Bool {
+  (after.exact is not none) == (before.exact is not none and leaves_exact(event, label, measure))
+    and if before.exact is some(was) and after.exact is some(now) {
+      now == was + whole_part(event, label, measure)
+    }
 }

@@ -53,7 +53,8 @@ fn Pairs.add_decision(edit self, kept: Map<Text, Subtotal>, weight: F64) {
 fn Spreads.add(edit self, numerator: Subtotal, denominator: Subtotal, weight: F64) {
   for above in Measure.all {
     for below in Measure.all {
-      draw = Spread.of_draw(numerator.scaled(above), denominator.scaled(below), weight)
+      draw =
+        Spread.of_draw(numerator.amount(above).scaled(), denominator.amount(below).scaled(), weight)
       @by_measures[Int(above)][Int(below)].merge(draw)
     }
   }

@@ -5,15 +5,18 @@ import ./answer { Estimate, Warning, estimate_around }
 import ./heaviest { Heaviest }
 import ./standards { Standards }
 
-pub data Total {
-  amount: Amount = Amount {},
-  bundles: Int = 0,
+pub type Total {
+  pub readonly amount: Amount = Amount.zero(),
+  pub readonly bundles: Int = 0,
   // The bundles that added to the variance.
   uncertain_bundles: Int = 0,
   // A draw is weighed by what scaling added to it, so a large value that was certain weighs
   // nothing.
   heaviest: Heaviest = Heaviest.new(),
 }
+  claim 0 <= @uncertain_bundles <= @bundles
+
+pub fn Total.new() -> Total { Total {} }
 
 // Adds all that one bundle holds for this total, already scaled up.
 pub fn Total.add_draw(edit self, draw: Amount) {
@@ -24,9 +27,7 @@ pub fn Total.add_draw(edit self, draw: Amount) {
 }
 
 // The same total, for a label that may have had events dropped.
-pub fn Total.as_sampled(self) -> Total {
-  Total { ..self, amount: Amount { ..@amount, exact: none, is_sampled: true } }
-}
+pub fn Total.as_sampled(self) -> Total { Total { ..self, amount: @amount.as_sampled() } }
 
 pub fn Total.estimate(self, standards: Standards) -> Estimate {
   value = @amount.scaled()
