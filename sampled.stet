@@ -10,6 +10,7 @@ pub module
 import ./core/answer { judge }
 import ./core/bundle { is_sampled, subtotals_by_label }
 import ./core/event as event_types
+import ./core/meaning { has_label, is_whole_and_unthinned, whole_total }
 import ./core/odds as odds_types
 import ./core/pairs { Pairs }
 import ./core/quantity as quantity_types
@@ -37,8 +38,8 @@ pub type Tally {
   pub readonly standards: Standards,
   by_label: Map<Text, LabelTotals> = Map(),
   pairs: Pairs = Pairs.new(),
-  declared_sampled: Set<Text> = Set(),
-  has_seen_sampling: Bool = false,
+  pub readonly declared_sampled: Set<Text> = Set(),
+  pub readonly has_seen_sampling: Bool = false,
 }
 
 type LabelTotals { count: Total = Total.new(), sum: Total = Total.new() }
@@ -64,6 +65,8 @@ pub fn Tally.new(standards: Standards = Standards {}) -> Tally { Tally { standar
 // Lets `ratio` divide other labels' totals by this label's. It has to come before the label's first
 // event, since a ratio's error depends on which labels were sampled together. It can be repeated.
 pub fn Tally.declare_denominator(edit self, label: Str) fails Undeclared {
+  claim if fails { identical(self, old self) }
+
   if @is_too_late_to_declare(label) { fail Undeclared { label } }
   @pairs.declare_denominator(label)
 }
@@ -78,13 +81,35 @@ pub fn Tally.declare_sampled(edit self, label: Str) { @declared_sampled.add(labe
 
 // Records an event that was kept by itself.
 pub fn Tally.add(edit self, take event: Event, odds: Odds) fails NotFinite {
+  claim if fails { identical(self, old self) }
+  claim fails == not (old event).value.is_finite()
+  claim if succeeds {
+    every label: Text {
+      @has_taken_in(old self, [old event], odds, label, :count)
+        and @has_taken_in(old self, [old event], odds, label, :sum)
+    }
+  }
+
   @add_bundle([event], odds)
 }
 
 // Records events that one decision kept together, such as the spans of a trace. Pass them all in
 // one call, since each call counts as a separate draw.
 pub fn Tally.add_bundle(edit self, events: [Event], odds: Odds) fails NotFinite {
-  if events.find_where(event => not event.value.to_float().is_finite()) is some(position) {
+  claim fails == events.any(event => event.value is :real(number) and not number.is_finite())
+  claim if fails { identical(self, old self) }
+  claim if succeeds {
+    @has_seen_sampling == (old @has_seen_sampling or is_sampled(events, odds))
+  }
+
+  claim if succeeds {
+    every label: Text {
+      @has_taken_in(old self, events, odds, label, :count)
+        and @has_taken_in(old self, events, odds, label, :sum)
+    }
+  }
+
+  if events.find_where(event => not event.value.is_finite()) is some(position) {
     fail NotFinite { position }
   }
 
@@ -92,6 +117,15 @@ pub fn Tally.add_bundle(edit self, events: [Event], odds: Odds) fails NotFinite 
   subtotals = subtotals_by_label(events)
   @pairs.add_bundle(events, subtotals, odds)
   for label, subtotal in subtotals {
+    invariant every other: Text {
+      if subtotals.has(other) and not _rest.has(other) {
+        @has_taken_in(old self, events, odds, other, :count)
+          and @has_taken_in(old self, events, odds, other, :sum)
+      } else {
+        identical(@by_label.get(other), (old @by_label).get(other))
+      }
+    }
+
     edit totals = @by_label.get_or_insert(label, LabelTotals {})
     totals.count.add_draw(subtotal.count.kept_at(odds))
     totals.sum.add_draw(subtotal.sum.kept_at(odds))
@@ -107,7 +141,12 @@ pub fn Tally.count(self, label: Str) -> Answer {
   estimate = total.estimate(@standards)
 
   // There can't have been fewer events than were recorded.
-  low = max(estimate.low, total.amount.recorded)
+  low = if total.amount.is_sampled {
+    max(estimate.low, total.amount.recorded)
+  } else {
+    estimate.low
+  }
+
   judge(Estimate { ..estimate, low }, total.doubts(@standards), @standards)
 }
 
@@ -135,16 +174,54 @@ fn Tally.quotient(self, numerator: Quantity, denominator: Quantity) -> Answer? {
 }
 
 fn Tally.total(self, quantity: Quantity) -> Total {
-  totals = @by_label.get(quantity.label()) else LabelTotals {}
-  total = match quantity.measure() {
+  total = @stored(quantity.label(), quantity.measure())
+  if @may_have_lost_events(quantity.label()) { total.as_sampled() } else { total }
+}
+
+fn Tally.stored(self, label: Str, measure: Measure) -> Total {
+  totals = @by_label.get(label) else return Total.new()
+  match measure {
     :count => totals.count
     :sum => totals.sum
   }
-
-  if @may_have_lost_events(quantity.label()) { total.as_sampled() } else { total }
 }
 
 // A dropped event leaves no trace, so a label can be sampled though none of its events show it.
 fn Tally.may_have_lost_events(self, label: Str) -> Bool {
   @declared_sampled.has(label) or (@has_seen_sampling and not @by_label.has(label))
+}
+
+// The claims are written in terms of these definitions, which are never compiled.
+
+// How many bundles have gone into one of a label's totals.
+pub spec fn Tally.bundles_in(self, label: Str, measure: Measure) -> Int {
+  @stored(label, measure).bundles
+}
+
+// A total of what was recorded, if all of that was whole and certain to be kept.
+pub spec fn Tally.exact_total(self, label: Str, measure: Measure) -> i128? {
+  @stored(label, measure).amount.exact
+}
+
+// Whether one total differs from what it was in `before` by just this bundle.
+pub spec fn Tally.has_taken_in(
+  self,
+  before: Tally,
+  events: [Event],
+  odds: Odds,
+  label: Str,
+  measure: Measure,
+) -> Bool {
+  is_present = has_label(events, label)
+  stays_exact =
+    not is_present or (odds.is_certain() and is_whole_and_unthinned(events, label, measure))
+  was = before.exact_total(label, measure)
+  now = @exact_total(label, measure)
+
+  @bundles_in(label, measure)
+      == before.bundles_in(label, measure) + (if is_present { 1 } else { 0 })
+    and (now is not none) == (was is not none and stays_exact)
+    and if was is some(earlier) and now is some(later) {
+      later == earlier + whole_total(events, label, measure)
+    }
 }

@@ -40,6 +40,15 @@ pub fn estimate_around(
 
 // Every answer is made here. `doubts` are the warnings that the estimate doesn't show by itself.
 pub fn judge(estimate: Estimate, doubts: [Warning], standards: Standards) -> Answer {
+  claim identical(result.even_if_unreliable(), estimate)
+  claim if estimate.draws < standards.min_draws { result.warnings().has(:too_few_draws) }
+  claim every doubt in doubts { result.warnings().has(doubt) }
+  claim (result is :reliable(_))
+    == (estimate.draws >= standards.min_draws
+      and doubts.is_empty()
+      and estimate.low.is_finite()
+      and estimate.high.is_finite())
+
   var warnings = List<Warning>()
   if estimate.draws < standards.min_draws { warnings.push(:too_few_draws) }
   warnings.extend(doubts)

@@ -14,6 +14,13 @@ pub data Event {
   own_odds: Odds = Odds.certain(),
 }
 
+pub fn Value.is_finite(self) -> Bool {
+  match self {
+    :whole(_) => true
+    :real(number) => number.is_finite()
+  }
+}
+
 pub fn Value.to_float(self) -> F64 {
   match self {
     :whole(number) => F64(number)
@@ -23,6 +30,8 @@ pub fn Value.to_float(self) -> F64 {
 
 // Returns none for a fraction, or for a float that's outside an Int's range.
 pub fn Value.to_int(self) -> Int? {
+  claim if self is :whole(number) { result == number }
+
   match self {
     :whole(number) => number
     :real(number) => if number == number.trunc() { number.to_int() } else { none }
