@@ -38,11 +38,7 @@ pub fn subtotals_by_label(events: [Event]) -> Map<Text, Subtotal> {
   claim every label: Text { adds_up(result, events, label) }
 
   var subtotals = Map<Text, Subtotal>()
-  for at, event in events {
-    invariant every label: Text { adds_up(subtotals, events[..at], label) }
-
-    add_event(edit subtotals, event)
-  }
+  for event in events { add_event(edit subtotals, event) }
 
   subtotals
 }
