@@ -103,3 +103,28 @@ test "a label that never arrived is exactly zero only while nothing has been sam
   tally.add(event("request"), Odds.one_in(2))
   expect "{tally.count("rare")}" == "0 [unreliable: too few draws]"
 }
+
+test "a float counts as a whole number only if an Int holds it" {
+  var tally = Tally.new()
+  limit = F64.powi(2.0, 63)
+  tally.add(Event { labels: ["least"], value: :real(-limit) }, Odds.certain())
+  tally.add(Event { labels: ["beyond"], value: :real(limit) }, Odds.certain())
+  expect tally.sum("least").even_if_unreliable().exact == i128(Int.min_value())
+  beyond = tally.sum("beyond").even_if_unreliable()
+  expect beyond.exact is none and beyond.value == limit and beyond.standard_error == 0.0
+}
+
+test "values whose variance is too small for a float aren't taken to have no error" {
+  var tally = Tally.new()
+  add_many(edit tally, 50, Event { labels: ["tiny"], value: :real(1e-200) }, one_in: 10)
+  expect tally.sum("tiny").warnings() == [:too_few_draws]
+}
+
+test "an empty bundle is no draw, and one with many labels is one draw for each" {
+  var tally = Tally.new()
+  tally.declare_denominator("all")
+  tally.add_bundle([], Odds.one_in(2))
+  tally.add_bundle(List.filled_by(20_000, n => Event { labels: ["all", "{n}"] }), Odds.one_in(2))
+  expect tally.labels().size == 20_001
+  expect tally.labels().all(label => tally.count(label).even_if_unreliable().draws == 1)
+}
