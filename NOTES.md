@@ -21,3 +21,12 @@
 5. I'm warned when a few heavily scaled events dominate an answer.
 6. A total that includes a sampled event is never called exact.
 7. A call that's refused changes nothing.
+
+## Other rules
+- A label that's listed twice on one event counts once.
+- A count's range never goes below the number of events recorded. Other ranges aren't cut off, so a
+  rate's may pass 0 or 1.
+- A `:real` value counts as a whole number if it has no fraction and fits in an Int.
+- A ratio over an undeclared denominator is refused even if nothing was sampled, so that the mistake
+  shows before sampling is turned on.
+- A printed estimate has enough decimal places to show two digits of its error.
