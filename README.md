@@ -72,8 +72,8 @@ Totals use the Horvitz–Thompson estimator, which assumes that each decision to
 A tally keeps no events. It takes under 1 KB for each label, and a little more for each denominator that the label is sampled with. In bench/main.stet, one core records over 2 million events a second.
 
 ## What's proved
-For any history of bundles (proved.stet):
-- If nothing was sampled or declared as sampled, each count and each sum of `:whole` values is exact, with zero error. So is that of a recorded label that was itself neither.
+For any declarations followed by any bundles (proved.stet):
+- If nothing was sampled or declared as sampled, each count and each sum of `:whole` values is exact, with zero error. Once a label has been recorded, that holds for it however other labels are sampled.
 - A total that's called exact is the true total of what was recorded, and includes no sampled event.
 - No count, sum, average or ratio takes a bundle as more than one draw.
 - Each of those is marked as unreliable if it has fewer draws than the minimum.
@@ -82,6 +82,6 @@ For any history of bundles (proved.stet):
 The rest is only tested:
 - Scaled totals, ratios and their errors, including a bundle's effect on the error and which bundles count as draws, are compared with a plain textbook version.
 - That sums and their variances are unbiased is checked over every possible sample of a small population, and that 95% ranges hold the truth about that often, by simulation.
-- The other warnings, and telling whether a `:real` is whole, have example tests.
+- The other warnings, turning a probability into odds, and telling whether a `:real` is whole, have example tests.
 
 The ranges of the fields of `Standards` are checked at run time, and a value outside them panics.
