@@ -52,3 +52,21 @@ test "the caller can allow a larger share" {
   tally.add(event("request"), Odds.one_in(1000))
   expect tally.count("request") is :reliable(_)
 }
+
+test "the line is where scaling the five heaviest draws supplies a quarter of the total" {
+  sign = each(1, -1)
+  var tally = Tally.new()
+
+  // Scaling adds 100 to each of the five heaviest, and the total is 2,000.
+  add_many(edit tally, 40, event("change", 100 * sign), one_in: 2)
+  tally.add(event("change", -6000 * sign), Odds.certain())
+  expect tally.sum("change") is :reliable(_)
+  tally.add(event("change", -sign), Odds.certain())
+  expect tally.sum("change").warnings() == [:dominated]
+}
+
+test "a sum isn't dominated just because it's negative" {
+  var tally = Tally.new()
+  add_many(edit tally, 100, event("refund", -5), one_in: each(1, 10))
+  expect tally.sum("refund") is :reliable(_)
+}

@@ -1,7 +1,8 @@
 // Compares the package with the textbook estimator, which keeps every event and visits every pair
 // of them. That is a different formula for the variance than the one that the package uses.
 
-import sampled { Estimate, Event, Odds, Quantity, Tally }
+import sampled { Answer, Estimate, Event, Odds, Quantity, Standards, Tally }
+import ./helpers { is_close }
 
 type Label = a | b | c
 type OneIn = Int where 1 <= it <= 4
@@ -9,8 +10,20 @@ data Row { labels: List<Label>, halves: i8, one_in: OneIn }
 data Bundle { rows: List<Row>, one_in: OneIn }
 data Question { label: Label, is_sum: Bool }
 
-fn tally_of(bundles: [Bundle]) -> Tally {
-  var tally = Tally.new()
+// The minimums are low, so that short lists of bundles fall on both sides of them.
+table Caller | confidence: F64 | z: F64         | min_draws: Int | max_heavy_share: F64 {
+  lax        | 0.5             | 0.674489750196 | 2              | 1.0
+  usual      | 0.95            | 1.959963984540 | 3              | 0.75
+  strict     | 0.99            | 2.575829303549 | 5              | 0.5
+}
+
+fn tally_of(bundles: [Bundle], caller: Caller = :usual) -> Tally {
+  var tally = Tally.new(Standards {
+    confidence: caller.confidence,
+    min_draws: caller.min_draws,
+    max_heavy_share: caller.max_heavy_share,
+  })
+
   for label in Label.all { tally.declare_denominator(label.name) }
   for bundle in bundles {
     tally.add_bundle(bundle.rows.map(event_of), Odds.one_in(bundle.one_in))
@@ -29,6 +42,10 @@ fn event_of(row: Row) -> Event {
 
 fn Question.quantity(self) -> Quantity {
   if @is_sum { :sum(@label.name) } else { :count(@label.name) }
+}
+
+fn Question.ask(self, tally: Tally) -> Answer {
+  if @is_sum { tally.sum(@label.name) } else { tally.count(@label.name) }
 }
 
 fn Question.of(self, row: Row) -> F64 {
@@ -56,28 +73,65 @@ fn model_variance(bundles: [Bundle], value: fn(Row) -> F64) -> F64 {
   variance
 }
 
+fn model_recorded(bundles: [Bundle], question: Question) -> F64 {
+  bundles.sum(bundle => bundle.rows.sum(row => question.of(row)))
+}
+
+fn model_margin(bundles: [Bundle], question: Question, caller: Caller) -> F64 {
+  caller.z * model_variance(bundles, row => question.of(row)).sqrt()
+}
+
+fn model_is_dominated(bundles: [Bundle], question: Question, caller: Caller) -> Bool {
+  added = bundles.map(
+    bundle => (model_total([bundle], question) - model_recorded([bundle], question)).abs()
+  )
+  added.sorted_by(size => size).last_items(5).sum()
+    > caller.max_heavy_share * model_total(bundles, question).abs()
+}
+
 fn expect_matches(estimate: Estimate, value: F64, variance: F64) {
   expect estimate.value == value
   expect (estimate.standard_error.powi(2) - variance).abs() <= 1e-9 * variance + 1e-15
 }
 
-test "counts and sums match the model" (bundles: List<Bundle>, question: Question) {
-  tally = tally_of(bundles)
-  label = question.label.name
-  answer = if question.is_sum { tally.sum(label) } else { tally.count(label) }
-  variance = model_variance(bundles, row => question.of(row))
-  expect_matches(answer.even_if_unreliable(), model_total(bundles, question), variance)
+test "counts and sums match the model" (bundles: List<Bundle>, question: Question, caller: Caller) {
+  answer = question.ask(tally_of(bundles, caller))
+  estimate = answer.even_if_unreliable()
+  total = model_total(bundles, question)
+  expect_matches(estimate, total, model_variance(bundles, row => question.of(row)))
+
+  margin = model_margin(bundles, question, caller)
+  least = if question.is_sum { -F64.infinity() } else { model_recorded(bundles, question) }
+  expect is_close(estimate.low, max(total - margin, least))
+  expect is_close(estimate.high, total + margin)
+  expect answer.warnings().has(:dominated) == model_is_dominated(bundles, question, caller)
+  expect answer.warnings().all(warning => warning is :too_few_draws | :dominated)
 }
 
-test "ratios match the model" (bundles: List<Bundle>, above: Question, below: Question) {
-  found = tally_of(bundles).ratio(above.quantity(), below.quantity())
+test "ratios match the model" (
+  bundles: List<Bundle>,
+  above: Question,
+  below: Question,
+  caller: Caller,
+) {
+  found = tally_of(bundles, caller).ratio(above.quantity(), below.quantity())
   denominator = model_total(bundles, below)
   expect (found is none) == (denominator == 0.0)
   answer = found else return
 
+  estimate = answer.even_if_unreliable()
   ratio = model_total(bundles, above) / denominator
   variance = model_variance(bundles, row => (above.of(row) - ratio * below.of(row)) / denominator)
-  expect_matches(answer.even_if_unreliable(), ratio, variance)
+  expect_matches(estimate, ratio, variance)
+  expect is_close(estimate.low, ratio - caller.z * estimate.standard_error)
+  expect is_close(estimate.high, ratio + caller.z * estimate.standard_error)
+
+  warnings = answer.warnings()
+  expect warnings.has(:dominated)
+    == [above, below].any(side => model_is_dominated(bundles, side, caller))
+  expect warnings.has(:denominator_near_zero)
+    == (denominator.abs() <= model_margin(bundles, below, caller))
+  expect not warnings.has(:overflow)
 }
 
 test "a count rests on its sampled bundles, or on all of them if none was sampled" (

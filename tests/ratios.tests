@@ -1,4 +1,4 @@
-import sampled { Answer, Event, Odds, Tally, Undeclared }
+import sampled { Answer, Event, Odds, Standards, Tally, Undeclared }
 import ./helpers { add_many, event, is_close }
 
 fn average(tally: Tally, label: Str) -> Answer {
@@ -109,4 +109,38 @@ test "an event's own odds count once toward a ratio's error" {
   thinned = Event { labels: ["query"], own_odds: Odds.one_in(2) }
   tally.add_bundle([event("request"), thinned], Odds.certain())
   expect is_close(per_request(tally, "query").even_if_unreliable().standard_error, F64.sqrt(2.0))
+}
+
+test "a negative denominator mirrors a ratio, and leaves it reliable" {
+  var tally = Tally.new()
+  for value in [9, 11] {
+    add_many(edit tally, 50, event("gain", value), one_in: 10)
+    add_many(edit tally, 50, event("loss", -value), one_in: 10)
+  }
+
+  expect tally.ratio(:count("gain"), :sum("gain")) is some(:reliable(gain))
+    and tally.ratio(:count("loss"), :sum("loss")) is some(:reliable(loss))
+    and loss.standard_error == gain.standard_error
+    and (loss.low, loss.high) == (-gain.high, -gain.low)
+    and loss.low < -0.1 < loss.high
+}
+
+test "every kind of answer has the caller's confidence" {
+  var tally = Tally.new(Standards { confidence: 0.99 })
+  tally.declare_denominator("request")
+  for ms in 1..=100 {
+    tally.add_bundle([event("request"), event("query", ms)], Odds.one_in(10))
+  }
+
+  for answer in [
+    tally.count("query"),
+    tally.sum("query"),
+    average(tally, "query"),
+    tally.ratio(:sum("query"), :count("request")) else panic("the test recorded requests"),
+  ] {
+    estimate = answer.even_if_unreliable()
+    margin = 2.575829303549 * estimate.standard_error
+    expect is_close(estimate.low, estimate.value - margin)
+    expect is_close(estimate.high, estimate.value + margin)
+  }
 }
