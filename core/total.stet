@@ -23,7 +23,9 @@ pub fn Total.add_draw(edit self, draw: Amount) {
   @amount = @amount.plus(draw)
   @bundles += 1
   if draw.variance > 0.0 { @uncertain_bundles += 1 }
-  @heaviest.offer((draw.scaled() - draw.recorded).abs())
+
+  // In a draw that was certain, these two can differ only by rounding.
+  if draw.is_sampled { @heaviest.offer((draw.scaled() - draw.recorded).abs()) }
 }
 
 // The same total, for a label that may have had events dropped.

@@ -70,3 +70,10 @@ test "a sum isn't dominated just because it's negative" {
   add_many(edit tally, 100, event("refund", -5), one_in: each(1, 10))
   expect tally.sum("refund") is :reliable(_)
 }
+
+test "rounding within a certain bundle isn't mistaken for scaling" {
+  var tally = Tally.new()
+  add_many(edit tally, 30, event("change", 0), one_in: 1)
+  tally.add_bundle([1 << 60, 1, -(1 << 60)].map(value => event("change", value)), Odds.certain())
+  expect "{tally.sum("change")}" == "exactly 1"
+}
