@@ -14,6 +14,8 @@ pub data Estimate {
   // How many draws it rests on. If anything in it was sampled, only those that add to its error
   // count, since no number of certain events says anything about the ones that were dropped.
   draws: Int,
+  // How many equal draws those are worth. It's far fewer if a few of them make most of the error.
+  effective_draws: Int,
 }
 
 pub table Warning       | reason: Str {
@@ -32,25 +34,37 @@ pub fn estimate_around(
   value: F64,
   standard_error: F64,
   draws: Int,
+  effective_draws: Int,
   standards: Standards,
 ) -> Estimate {
   margin = z_score(standards.confidence) * standard_error
-  Estimate { value, standard_error, low: value - margin, high: value + margin, draws }
+  Estimate {
+    value,
+    standard_error,
+    low: value - margin,
+    high: value + margin,
+    draws,
+    effective_draws,
+  }
 }
 
 // Every answer is made here. `doubts` are the warnings that the estimate doesn't show by itself.
 pub fn judge(estimate: Estimate, doubts: [Warning], standards: Standards) -> Answer {
+  proved require estimate.effective_draws <= estimate.draws
+
   claim identical(result.even_if_unreliable(), estimate)
   claim if estimate.draws < standards.min_draws { result.warnings().has(:too_few_draws) }
+  claim result.warnings().has(:too_few_draws)
+    == (estimate.effective_draws < standards.min_draws or doubts.has(:too_few_draws))
   claim every doubt in doubts { result.warnings().has(doubt) }
   claim (result is :reliable(_))
-    == (estimate.draws >= standards.min_draws
+    == (estimate.effective_draws >= standards.min_draws
       and doubts.is_empty()
       and estimate.low.is_finite()
       and estimate.high.is_finite())
 
   var warnings = List<Warning>()
-  if estimate.draws < standards.min_draws { warnings.push(:too_few_draws) }
+  if estimate.effective_draws < standards.min_draws { warnings.push(:too_few_draws) }
   warnings.extend(doubts)
   if not (estimate.low.is_finite() and estimate.high.is_finite()) { warnings.push(:overflow) }
   if warnings.is_empty() { :reliable(estimate) } else { :unreliable(estimate, warnings) }

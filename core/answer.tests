@@ -1,5 +1,5 @@
 fn answer(value: F64, standard_error: F64, draws: Int = 30) -> Answer {
-  judge(estimate_around(value, standard_error, draws, Standards {}), [], Standards {})
+  judge(estimate_around(value, standard_error, draws, draws, Standards {}), [], Standards {})
 }
 
 test "29 draws are too few, and 30 are enough" {
@@ -8,7 +8,7 @@ test "29 draws are too few, and 30 are enough" {
 }
 
 test "a higher confidence gives a wider range" {
-  estimate = estimate_around(100.0, 10.0, 30, Standards { confidence: 0.99 })
+  estimate = estimate_around(100.0, 10.0, 30, 30, Standards { confidence: 0.99 })
   expect estimate.low.is_near(74.2417, 1e-4) and estimate.high.is_near(125.7583, 1e-4)
 }
 

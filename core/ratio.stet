@@ -30,5 +30,10 @@ pub fn divide(
   if is_sampled and standard_error <= rounding_share * value.abs() { doubts.push(:no_spread) }
 
   draws = min(above.draws, below.draws)
-  judge(estimate_around(value, standard_error, draws, standards), doubts, standards)
+  effective_draws = min(above.effective_draws, below.effective_draws)
+  judge(
+    estimate_around(value, standard_error, draws, effective_draws, standards),
+    doubts,
+    standards,
+  )
 }

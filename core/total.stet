@@ -4,12 +4,15 @@ import ./amount { Amount }
 import ./answer { Estimate, Warning, estimate_around }
 import ./heaviest { Heaviest }
 import ./standards { Standards }
+import ./variance { Variance }
 
 pub type Total {
   pub readonly amount: Amount = Amount.zero(),
   pub readonly bundles: Int = 0,
   // The bundles that added to the variance.
   uncertain_bundles: Int = 0,
+  // The sum of the squares of what each of those added.
+  squared_variances: F64 = 0.0,
   // A draw is weighed by what scaling added to it, so a large value that was certain weighs
   // nothing.
   heaviest: Heaviest = Heaviest.new(),
@@ -23,6 +26,7 @@ pub fn Total.add_draw(edit self, draw: Amount) {
   @amount = @amount.plus(draw)
   @bundles += 1
   if draw.variance > 0.0 { @uncertain_bundles += 1 }
+  @squared_variances += draw.variance * draw.variance
 
   // In a draw that was certain, these two can differ only by rounding.
   if draw.is_sampled { @heaviest.offer((draw.scaled() - draw.recorded).abs()) }
@@ -34,7 +38,9 @@ pub fn Total.as_sampled(self) -> Total { Total { ..self, amount: @amount.as_samp
 pub fn Total.estimate(self, standards: Standards) -> Estimate {
   value = @amount.scaled()
   if @amount.is_sampled {
-    estimate_around(value, @amount.variance.sqrt(), @uncertain_bundles, standards)
+    variance = Variance { total: @amount.variance, squares: @squared_variances }
+    effective_draws = variance.effective_draws(at_most: @uncertain_bundles)
+    estimate_around(value, variance.total.sqrt(), @uncertain_bundles, effective_draws, standards)
   } else {
     Estimate {
       value,
@@ -43,6 +49,7 @@ pub fn Total.estimate(self, standards: Standards) -> Estimate {
       low: value,
       high: value,
       draws: @bundles,
+      effective_draws: @bundles,
     }
   }
 }

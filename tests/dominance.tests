@@ -12,13 +12,13 @@ test "one event at long odds dominates a count" {
   var tally = lightly_sampled()
   expect tally.count("request") is :reliable(_)
   tally.add(event("request"), Odds.one_in(1000))
-  expect tally.count("request").warnings() == [:dominated]
+  expect tally.count("request").warnings() == [:too_few_draws, :dominated]
 }
 
 test "one large sampled value of either sign dominates a sum, but not the count" {
   var tally = lightly_sampled()
   tally.add(event("request", each(5000, -5000)), Odds.one_in(2))
-  expect tally.sum("request").warnings() == [:dominated]
+  expect tally.sum("request").warnings() == [:too_few_draws, :dominated]
   expect tally.count("request") is :reliable(_)
 }
 
@@ -32,13 +32,13 @@ test "large certain values that cancel don't hide a heavy draw" {
   var tally = lightly_sampled()
   for value in [1_000_000, -1_000_000] { tally.add(event("request", value), Odds.certain()) }
   tally.add(event("request"), Odds.one_in(1000))
-  expect tally.sum("request").warnings() == [:dominated]
+  expect tally.sum("request").warnings() == [:too_few_draws, :dominated]
 }
 
 test "a bundle of light events is one heavy draw" {
   var tally = lightly_sampled()
   tally.add_bundle(List.filled(2000, event("request")), Odds.one_in(2))
-  expect tally.count("request").warnings() == [:dominated]
+  expect tally.count("request").warnings() == [:too_few_draws, :dominated]
 }
 
 test "many draws at the same long odds don't dominate" {
@@ -50,7 +50,12 @@ test "many draws at the same long odds don't dominate" {
 test "the caller can allow a larger share" {
   var tally = lightly_sampled(Standards { max_heavy_share: 0.5 })
   tally.add(event("request"), Odds.one_in(1000))
-  expect tally.count("request") is :reliable(_)
+  expect tally.count("request").warnings() == [:too_few_draws]
+
+  // Here scaling the five heaviest supplies half, and the error is shared by enough draws.
+  add_many(edit tally, 40, event("change", 100), one_in: 2)
+  tally.add(event("change", -7000), Odds.certain())
+  expect tally.sum("change") is :reliable(_)
 }
 
 test "the line is where scaling the five heaviest draws supplies a quarter of the total" {

@@ -89,6 +89,35 @@ fn model_is_dominated(bundles: [Bundle], question: Question, caller: Caller) -> 
     > caller.max_heavy_share * model_total(bundles, question).abs()
 }
 
+// What each bundle adds to a total's variance, leaving out those that add nothing.
+fn model_draws(bundles: [Bundle], value: fn(Row) -> F64) -> List<F64> {
+  bundles.map(bundle => model_variance([bundle], value)).filter(variance => variance > 0.0)
+}
+
+// One over the sum of the squares of the draws' shares, rounded down.
+fn equal_draws_worth(variances: [F64]) -> Int {
+  if variances.is_empty() { return 0 }
+  whole = variances.sum()
+  (1.000001 / variances.sum(part => (part / whole).powi(2))).to_int() else panic("it's small")
+}
+
+fn model_is_sampled(bundles: [Bundle], label: Label) -> Bool {
+  bundles.any(
+    bundle => bundle.rows.any(row => row.labels.has(label) and bundle.one_in * row.one_in > 1)
+  )
+}
+
+// A total's draws, and its effective draws.
+fn model_draw_counts(bundles: [Bundle], question: Question) -> (Int, Int) {
+  if not model_is_sampled(bundles, question.label) {
+    labeled = bundles.count(bundle => bundle.rows.any(row => row.labels.has(question.label)))
+    return (labeled, labeled)
+  }
+
+  variances = model_draws(bundles, row => question.of(row))
+  (variances.size, equal_draws_worth(variances))
+}
+
 fn expect_matches(estimate: Estimate, value: F64, variance: F64) {
   expect estimate.value == value
   expect (estimate.standard_error.powi(2) - variance).abs() <= 1e-9 * variance + 1e-15
@@ -106,6 +135,10 @@ test "counts and sums match the model" (bundles: List<Bundle>, question: Questio
   expect is_close(estimate.high, total + margin)
   expect answer.warnings().has(:dominated) == model_is_dominated(bundles, question, caller)
   expect answer.warnings().all(warning => warning is :too_few_draws | :dominated)
+
+  (draws, effective_draws) = model_draw_counts(bundles, question)
+  expect estimate.draws == draws and estimate.effective_draws == effective_draws
+  expect answer.warnings().has(:too_few_draws) == (effective_draws < caller.min_draws)
 }
 
 test "ratios match the model" (

@@ -48,8 +48,8 @@ test "an average inherits the warnings of its sum and its count" {
   for label in ["heavy sum", "heavy count"] { add_many(edit tally, 1000, event(label), one_in: 2) }
   tally.add(event("heavy sum", 5000), Odds.one_in(2))
   tally.add(event("heavy count", 0), Odds.one_in(1000))
-  expect average(tally, "heavy sum").warnings() == [:dominated]
-  expect average(tally, "heavy count").warnings() == [:dominated]
+  expect average(tally, "heavy sum").warnings() == [:too_few_draws, :dominated]
+  expect average(tally, "heavy count").warnings() == [:too_few_draws, :dominated]
 }
 
 fn over_requests() -> Tally {
