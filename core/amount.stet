@@ -5,6 +5,7 @@
 // events, kept at the bundle's odds, and a label's total is the sum of its bundles.
 
 import ./event { Value }
+import ./fine_sum { lost_in_adding }
 import ./odds { Odds }
 
 pub type Amount {
@@ -58,9 +59,4 @@ pub fn Amount.plus(self, other: Amount) -> Amount {
     exact: if @exact is some(ours) and other.exact is some(theirs) { ours + theirs } else { none },
     is_sampled: @is_sampled or other.is_sampled,
   }
-}
-
-// The part of a + b that rounding drops, as in Neumaier's summation.
-fn lost_in_adding(a: F64, b: F64) -> F64 {
-  if a.abs() >= b.abs() { (a - (a + b)) + b } else { (b - (a + b)) + a }
 }

@@ -5,54 +5,58 @@
 // nearly cancel, and for values such as timestamps nothing but rounding is left. So this keeps the
 // slope that fits best and the squares around it, as Welford's method does for a mean.
 
+import ./fine_sum { FineSum }
+
 pub type Spread {
   // The weighted sums of x × x, x × y and y × y.
-  xx: F64,
-  xy: F64,
-  yy: F64,
+  xx: FineSum = FineSum.of(0.0),
+  xy: F64 = 0.0,
+  yy: FineSum = FineSum.of(0.0),
   // The weighted sum of (y - slope × x)².
-  residual: F64,
+  residual: F64 = 0.0,
 }
 
-pub fn Spread.new() -> Spread { Spread { xx: 0.0, xy: 0.0, yy: 0.0, residual: 0.0 } }
+pub fn Spread.new() -> Spread { Spread {} }
 
 pub fn Spread.of_draw(numerator: F64, denominator: F64, weight: F64) -> Spread {
-  xx = weight * denominator * denominator
-  yy = weight * numerator * numerator
-  if xx == 0.0 {
-    Spread { xx, xy: 0.0, yy, residual: yy }
+  xx = FineSum.of(weight * denominator * denominator)
+  yy = FineSum.of(weight * numerator * numerator)
+  if xx.rounded == 0.0 {
+    Spread { yy, residual: yy.rounded }
   } else {
-    Spread { xx, xy: weight * denominator * numerator, yy, residual: 0.0 }
+    Spread { xx, xy: weight * denominator * numerator, yy }
   }
 }
 
 pub fn Spread.merge(edit self, other: Spread) {
-  if @xx > 0.0 and other.xx > 0.0 {
+  ours = @xx.rounded
+  theirs = other.xx.rounded
+  if ours > 0.0 and theirs > 0.0 {
     gap = @slope() - other.slope()
-    @residual += @xx / (@xx + other.xx) * other.xx * gap * gap
+    @residual += ours / (ours + theirs) * theirs * gap * gap
   }
 
-  @xx += other.xx
+  @xx.add(other.xx)
   @xy += other.xy
-  @yy += other.yy
+  @yy.add(other.yy)
   @residual += other.residual
 }
 
 // Takes a spread of the draws that have both y and x, and adds those that have only one of them.
 // `all_y` is of every draw that has y, and `all_x` of every draw that has x.
 pub fn Spread.add_unpaired(edit self, all_y: Spread, all_x: Spread) {
-  // The larger sums add the same terms in the same order, with others between them. So rounding
-  // can't make these differences negative, and they're exactly zero if every draw has both.
-  xx = all_x.xx - @xx
-  yy = all_y.yy - @yy
-  @merge(Spread { xx, xy: 0.0, yy, residual: yy })
+  // The larger sums add the same terms in the same order, with others between them. So these
+  // differences are exactly zero if every draw has both.
+  xx = all_x.xx.without(@xx)
+  yy = all_y.yy.without(@yy)
+  @merge(Spread { xx: FineSum.of(xx), yy: FineSum.of(yy), residual: yy })
 }
 
 // Returns the sum of weight × (y - ratio × x)².
 pub fn Spread.around(self, ratio: F64) -> F64 {
-  if @xx == 0.0 { return @residual }
+  if @xx.rounded == 0.0 { return @residual }
   gap = @slope() - ratio
-  @residual + @xx * gap * gap
+  @residual + @xx.rounded * gap * gap
 }
 
-fn Spread.slope(self) -> F64 { @xy / @xx }
+fn Spread.slope(self) -> F64 { @xy / @xx.rounded }

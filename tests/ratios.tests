@@ -144,3 +144,17 @@ test "every kind of answer has the caller's confidence" {
     expect is_close(estimate.high, estimate.value + margin)
   }
 }
+
+test "small draws with just one of the labels aren't lost beside large ones with both" {
+  var tally = Tally.new()
+  for label in ["sent", "delivered"] { tally.declare_denominator(label) }
+  large = Event { labels: ["sent", "delivered"], value: :whole(1_000_000_000) }
+  add_many(edit tally, 1000, large, one_in: 2)
+  add_many(edit tally, 50, event("sent", 10), one_in: 2)
+
+  // The lost ones stray by 10 each, and the others by a half.
+  expected = F64.sqrt(2.0 * (50.0 * 100.0 + 1000.0 * 0.25)) / 2e12
+  (above, below) = each(("delivered", "sent"), ("sent", "delivered"))
+  expect tally.ratio(:sum(above), :sum(below)) is some(:reliable(share))
+    and (share.standard_error / expected).is_near(1.0, 1e-4)
+}

@@ -1,0 +1,25 @@
+// A sum with twice a float's precision, so that the small terms are still there when the large ones
+// are taken out again.
+
+pub type FineSum { pub readonly rounded: F64, rounding: F64 }
+
+pub fn FineSum.of(term: F64) -> FineSum { FineSum { rounded: term, rounding: 0.0 } }
+
+// If no term is negative, each addition loses less than epsilon² of the sum.
+pub fn FineSum.add(edit self, other: FineSum) {
+  rough = @rounded + other.rounded
+  rest = lost_in_adding(@rounded, other.rounded) + @rounding + other.rounding
+  @rounded = rough + rest
+  @rounding = rest - (@rounded - rough)
+}
+
+// The sum of the terms that aren't also in `part`. None of them may be negative.
+pub fn FineSum.without(self, part: FineSum) -> F64 {
+  // Rounding can leave a difference of nearly nothing just below zero.
+  max((@rounded - part.rounded) + (@rounding - part.rounding), 0.0)
+}
+
+// The part of a + b that rounding drops, as in Neumaier's summation.
+pub fn lost_in_adding(a: F64, b: F64) -> F64 {
+  if a.abs() >= b.abs() { (a - (a + b)) + b } else { (b - (a + b)) + a }
+}
