@@ -126,7 +126,7 @@ pub fn Tally.add_bundle(edit self, events: [Event], odds: Odds) fails NotFinite 
       }
     }
 
-    edit totals = @by_label.get_or_insert(label, LabelTotals {})
+    edit totals = @by_label.get_or_insert_by(label, () => LabelTotals {})
     totals.count.add_draw(subtotal.count.kept_at(odds))
     totals.sum.add_draw(subtotal.sum.kept_at(odds))
   }
@@ -170,7 +170,12 @@ pub fn Tally.ratio(self, numerator: Quantity, denominator: Quantity) -> Answer? 
 }
 
 fn Tally.quotient(self, numerator: Quantity, denominator: Quantity) -> Answer? {
-  divide(@total(numerator), @total(denominator), @pairs.spread(numerator, denominator), @standards)
+  divide(
+    @total(numerator),
+    @total(denominator),
+    ratio => @pairs.variance(numerator, denominator, ratio),
+    @standards,
+  )
 }
 
 fn Tally.total(self, quantity: Quantity) -> Total {

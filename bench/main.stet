@@ -15,6 +15,13 @@ fn main() {
     for n in 0..1_000_000 { tally.add_bundle(List.filled(10, request(n, n % 100)), odds) }
   })
 
+  timed("300,000 bundles of 10 thinned events", () => {
+    for n in 0..300_000 {
+      thinned = Event { ..request(n, n % 100), own_odds: Odds.one_in(2) }
+      tally.add_bundle(List.filled(10, thinned), odds)
+    }
+  })
+
   timed("one bundle with 1,000,000 labels", () => {
     tally.add_bundle(List.filled_by(1_000_000, n => request(n, n)), odds)
   })

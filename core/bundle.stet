@@ -6,6 +6,9 @@ import ./meaning { has_label, is_whole_and_unthinned, leaves_exact, whole_part, 
 import ./odds { Odds }
 import ./quantity { Measure }
 
+// For this few labels, searching for a repeat is quicker than building a Set.
+const most_labels_to_search = 8
+
 // What some events add to a label.
 pub data Subtotal { count: Amount = Amount.zero(), sum: Amount = Amount.zero() }
 
@@ -15,13 +18,6 @@ pub fn Subtotal.unscaled(event: Event) -> Subtotal {
 
 fn Subtotal.kept_at(self, odds: Odds) -> Subtotal {
   Subtotal { count: @count.kept_at(odds), sum: @sum.kept_at(odds) }
-}
-
-pub fn Subtotal.amount(self, measure: Measure) -> Amount {
-  match measure {
-    :count => @count
-    :sum => @sum
-  }
 }
 
 fn Subtotal.plus(self, other: Subtotal) -> Subtotal {
@@ -45,25 +41,69 @@ pub fn subtotals_by_label(events: [Event]) -> Map<Text, Subtotal> {
 
 fn add_event(edit subtotals: Map<Text, Subtotal>, event: Event) {
   claim every label: Text {
-    subtotals.has(label) == ((old subtotals).has(label) or event.labels.has(label))
-  }
-
-  claim every label: Text {
-    before = subtotal_of(old subtotals, label)
-    after = subtotal_of(subtotals, label)
-    has_gained(before.count, after.count, event, label, :count)
-      and has_gained(before.sum, after.sum, event, label, :sum)
+    has_added(old subtotals, subtotals, event, label, event.labels.has(label))
   }
 
   addition = Subtotal.unscaled(event).kept_at(event.own_odds)
-  for label in Set.of(event.labels) {
-    edit subtotal = subtotals.get_or_insert(label, Subtotal {})
-    subtotal = subtotal.plus(addition)
+  if event.labels.size <= most_labels_to_search {
+    for at, label in event.labels {
+      invariant every other: Text {
+        has_added(old subtotals, subtotals, event, other, event.labels[..at].has(other))
+      }
+
+      if not event.labels[..at].has(label) { add_to(edit subtotals, label, addition) }
+    }
+  } else {
+    labels = Set.of(event.labels)
+    for label in labels {
+      invariant every other: Text {
+        has_added(
+          old subtotals,
+          subtotals,
+          event,
+          other,
+          labels.has(other) and not _rest.has(other),
+        )
+      }
+
+      add_to(edit subtotals, label, addition)
+    }
   }
+}
+
+inline fn add_to(edit subtotals: Map<Text, Subtotal>, label: Str, addition: Subtotal) {
+  edit subtotal = subtotals.get_or_insert(label, Subtotal {})
+  subtotal = subtotal.plus(addition)
 }
 
 spec fn subtotal_of(subtotals: Map<Text, Subtotal>, label: Str) -> Subtotal {
   subtotals.get(label) else Subtotal {}
+}
+
+// Whether the label's subtotal has gained the event if it should have, and is unchanged if not.
+spec fn has_added(
+  before: Map<Text, Subtotal>,
+  after: Map<Text, Subtotal>,
+  event: Event,
+  label: Str,
+  should_have: Bool,
+) -> Bool {
+  if not should_have { return identical(after.get(label), before.get(label)) }
+  after.has(label)
+    and has_gained(
+      subtotal_of(before, label).count,
+      subtotal_of(after, label).count,
+      event,
+      label,
+      :count,
+    )
+    and has_gained(
+      subtotal_of(before, label).sum,
+      subtotal_of(after, label).sum,
+      event,
+      label,
+      :sum,
+    )
 }
 
 spec fn adds_up(subtotals: Map<Text, Subtotal>, events: [Event], label: Str) -> Bool {

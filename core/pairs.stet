@@ -1,22 +1,27 @@
 // How totals move together. A ratio's error can't be worked out from the errors of its two totals,
 // since a draw that adds to both moves the ratio less than it moves either.
 
-import ./bundle { Subtotal }
+import ./bundle { Subtotal, is_sampled }
+import ./decisions { Spreads, Thinning }
 import ./event { Event }
 import ./odds { Odds }
 import ./quantity { Measure, Quantity }
-import ./spread { Spread }
+import ./scatter { Scatter }
+import ./variance { Variance }
 
 // Following every pair of labels would cost the square of the labels in a bundle, so a label is
 // paired only with itself and with the denominators that were declared.
 pub type Pairs {
-  within_label: Map<Text, Spreads>,
+  within_label: Map<Text, Within>,
   // For each denominator, the other labels that have been sampled together with it.
-  by_denominator: Map<Text, Map<Text, Spreads>>,
+  by_denominator: Map<Text, Map<Text, Between>>,
 }
 
-// One for each measure of a numerator's label, over each measure of a denominator's.
-type Spreads { by_measures: [[Spread; 2]; 2] = [[Spread.new(); 2]; 2] }
+// Each of a label's two measures, over its other one.
+type Within { by_numerator: [Scatter; 2] = [Scatter.new(); 2] }
+
+// Each measure of a numerator's label, over each measure of a denominator's.
+type Between { by_measures: [[Scatter; 2]; 2] = [[Scatter.new(); 2]; 2] }
 
 pub fn Pairs.new() -> Pairs { Pairs { within_label: Map(), by_denominator: Map() } }
 
@@ -28,34 +33,34 @@ pub fn Pairs.is_denominator(self, label: Str) -> Bool { @by_denominator.has(labe
 
 // `subtotals` are those of `events`.
 pub fn Pairs.add_bundle(edit self, events: [Event], subtotals: Map<Text, Subtotal>, odds: Odds) {
-  // These weights are the two terms of the variance in `Amount.kept_at`.
-  if not odds.is_certain() { @add_decision(subtotals, odds.unit_variance()) }
-  for event in events {
-    if event.own_odds.is_certain() { continue }
-    weight = odds.scale() * event.own_odds.unit_variance()
-    @add_decision(Map.of(event.labels, label => (label, Subtotal.unscaled(event))), weight)
-  }
-}
+  if not is_sampled(events, odds) { return }
 
-// Adds what one decision of a sampler kept.
-fn Pairs.add_decision(edit self, kept: Map<Text, Subtotal>, weight: F64) {
-  for label, subtotal in kept {
-    @within_label.get_or_insert(label, Spreads {}).add(subtotal, subtotal, weight)
+  thinning = Thinning.of(events, odds, label => @is_denominator(label))
+  for label, subtotal in subtotals {
+    var within = Spreads.of_decision(subtotal, subtotal, odds.unit_variance())
+    thinning.add_within(label, edit within)
+    @within_label.get_or_insert_by(label, () => Within {}).add_draw(within)
 
     edit numerators = @by_denominator.get(label) else continue
-    for other_label, other in kept {
+    for other_label, other in subtotals {
       if other_label == label { continue }
-      numerators.get_or_insert(other_label, Spreads {}).add(other, subtotal, weight)
+      var between = Spreads.of_decision(other, subtotal, odds.unit_variance())
+      thinning.add_between(other_label, label, edit between)
+      numerators.get_or_insert_by(other_label, () => Between {}).add_draw(between)
     }
   }
 }
 
-fn Spreads.add(edit self, numerator: Subtotal, denominator: Subtotal, weight: F64) {
+fn Within.add_draw(edit self, draw: Spreads) {
+  for above in Measure.all {
+    @by_numerator[Int(above)].add_draw(draw.at(above, above.other()))
+  }
+}
+
+fn Between.add_draw(edit self, draw: Spreads) {
   for above in Measure.all {
     for below in Measure.all {
-      draw =
-        Spread.of_draw(numerator.amount(above).scaled(), denominator.amount(below).scaled(), weight)
-      @by_measures[Int(above)][Int(below)].merge(draw)
+      @by_measures[Int(above)][Int(below)].add_draw(draw.at(above, below))
     }
   }
 }
@@ -65,21 +70,24 @@ pub fn Pairs.follows(self, numerator: Str, denominator: Str) -> Bool {
   numerator == denominator or @is_denominator(denominator)
 }
 
-pub fn Pairs.spread(self, numerator: Quantity, denominator: Quantity) -> Spread {
+// Returns the variance of numerator - ratio × denominator.
+pub fn Pairs.variance(self, numerator: Quantity, denominator: Quantity, ratio: F64) -> Variance {
   require @follows(numerator.label(), denominator.label())
+
+  if numerator == denominator { return Variance { total: 0.0, squares: 0.0 } }
 
   above = numerator.measure()
   below = denominator.measure()
-  all_above = pick(@within_label, numerator.label(), above, below)
-  if numerator.label() == denominator.label() { return all_above }
+  all_above = @within(numerator.label(), above)
+  if numerator.label() == denominator.label() { return all_above.variance(ratio) }
 
-  var spread = pick(@by_denominator[denominator.label()], numerator.label(), above, below)
-  spread.add_unpaired(all_above, pick(@within_label, denominator.label(), above, below))
-  spread
+  all_below = @within(denominator.label(), below.other())
+  paired = @by_denominator[denominator.label()].get(numerator.label()) else Between {}
+  paired.by_measures[Int(above)][Int(below)].variance_with_unpaired(all_above, all_below, ratio)
 }
 
-// A label has no entry until something with it has been sampled.
-fn pick(by_label: Map<Text, Spreads>, label: Str, above: Measure, below: Measure) -> Spread {
-  spreads = by_label.get(label) else return Spread.new()
-  spreads.by_measures[Int(above)][Int(below)]
+// A label has no entry until it has been in a bundle in which something was sampled.
+fn Pairs.within(self, label: Str, numerator: Measure) -> Scatter {
+  within = @within_label.get(label) else return Scatter.new()
+  within.by_numerator[Int(numerator)]
 }

@@ -2,6 +2,13 @@
 
 pub type Measure = count | sum
 
+pub fn Measure.other(self) -> Measure {
+  match self {
+    :count => :sum
+    :sum => :count
+  }
+}
+
 // One of a label's totals, as the numerator or the denominator of a ratio.
 pub type Quantity = count(Text) | sum(Text)
 

@@ -9,9 +9,9 @@ import ./fine_sum { FineSum }
 
 pub type Spread {
   // The weighted sums of x × x, x × y and y × y.
-  xx: FineSum = FineSum.of(0.0),
+  pub readonly xx: FineSum = FineSum.of(0.0),
   xy: F64 = 0.0,
-  yy: FineSum = FineSum.of(0.0),
+  pub readonly yy: FineSum = FineSum.of(0.0),
   // The weighted sum of (y - slope × x)².
   residual: F64 = 0.0,
 }
@@ -59,4 +59,10 @@ pub fn Spread.around(self, ratio: F64) -> F64 {
   @residual + @xx.rounded * gap * gap
 }
 
-fn Spread.slope(self) -> F64 { @xy / @xx.rounded }
+// Returns a, b and c, where `around(center + t)` is a × t² + b × t + c.
+pub fn Spread.quadratic_around(self, center: F64) -> (F64, F64, F64) {
+  if @xx.rounded == 0.0 { return (0.0, 0.0, @residual) }
+  (@xx.rounded, 2.0 * @xx.rounded * (center - @slope()), @around(center))
+}
+
+pub fn Spread.slope(self) -> F64 { @xy / @xx.rounded }

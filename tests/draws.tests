@@ -55,3 +55,66 @@ test "a draw that makes nearly all of the error is noticed at any magnitude" {
   tally.add(Event { labels: ["size"], value: :real(1000.0 * unit) }, Odds.one_in(2))
   expect tally.sum("size").warnings().has(:too_few_draws)
 }
+
+fn outcome(label: Str, bytes: Int = 1) -> Event {
+  Event { labels: ["request", label], value: :whole(bytes) }
+}
+
+fn found(answer: Answer?) -> Answer { answer else panic("the test recorded the denominator") }
+
+test "a success rate rests on as few draws as its failure rate" {
+  failures = each(1, 2, 10, 29, 30)
+  var tally = Tally.new()
+  tally.declare_denominator("request")
+  add_many(edit tally, 199 * failures, outcome("succeeded"), one_in: 1000)
+  add_many(edit tally, failures, outcome("failed"), one_in: 1000)
+  for label in ["succeeded", "failed"] {
+    rate = found(tally.ratio(:count(label), :count("request")))
+    expect effective_draws(rate) == failures
+    expect rate.warnings().has(:too_few_draws) == (failures < 30)
+    expect (rate is :reliable(_)) == (failures == 30)
+  }
+}
+
+test "a few small failures are noticed beside successes of any size, either way up" {
+  size = Int.pow(10, each(0..=8))
+  var tally = Tally.new()
+  for label in ["request", "succeeded"] { tally.declare_denominator(label) }
+  for n in 0..200 {
+    tally.add(outcome("succeeded", size + n % 2), Odds.one_in(3))
+    if n % 100 == 50 { tally.add(outcome("failed"), Odds.one_in(3)) }
+  }
+
+  (above, below) = each(("succeeded", "request"), ("request", "succeeded"))
+  expect found(tally.ratio(:sum(above), :sum(below))).warnings() == [:too_few_draws]
+}
+
+test "enough small failures are enough beside successes a million times their size" {
+  var tally = Tally.new()
+  for label in ["request", "succeeded"] { tally.declare_denominator(label) }
+  add_many(edit tally, 1000, outcome("succeeded", 1_000_000), one_in: 3)
+  add_many(edit tally, 30, outcome("failed"), one_in: 3)
+  (above, below) = each(("succeeded", "request"), ("request", "succeeded"))
+  expect tally.ratio(:sum(above), :sum(below)) is some(:reliable(_))
+}
+
+test "an average rests on the values that stand out, wherever they come and at any offset" {
+  offset = each(1000, -1000, 1_000_000_000)
+  unusual = each(1, 29, 30)
+  before = each(0, 3000, 6000)
+  var tally = Tally.new()
+  add_many(edit tally, before, event("time", offset), one_in: 10)
+  add_many(edit tally, unusual, event("time", offset + 100), one_in: 10)
+  add_many(edit tally, 6000 - before, event("time", offset), one_in: 10)
+  mean = found(tally.average("time"))
+  expect effective_draws(mean) == unusual
+  expect mean.warnings() == if unusual < 30 { [:too_few_draws] } else { [] }
+}
+
+test "a heavy draw isn't forgotten because it came first with a tiny denominator" {
+  tiny = Event { labels: ["job"], value: :real(each(1e-30, 1e-90, 1e-160, 1e-300)) }
+  var tally = Tally.new()
+  tally.add(tiny, Odds.one_in(10))
+  add_many(edit tally, 1000, event("job"), one_in: 10)
+  expect found(tally.ratio(:count("job"), :sum("job"))).warnings() == [:too_few_draws]
+}

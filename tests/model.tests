@@ -102,6 +102,11 @@ fn equal_draws_worth(variances: [F64]) -> Int {
 }
 
 fn model_is_sampled(bundles: [Bundle], label: Label) -> Bool {
+  // A label that never arrived may have been dropped, if anything could have been.
+  if not bundles.any(bundle => bundle.rows.any(row => row.labels.has(label))) {
+    return bundles.any(bundle => bundle.one_in > 1 or bundle.rows.any(row => row.one_in > 1))
+  }
+
   bundles.any(
     bundle => bundle.rows.any(row => row.labels.has(label) and bundle.one_in * row.one_in > 1)
   )
@@ -153,9 +158,12 @@ test "ratios match the model" (
   answer = found else return
 
   estimate = answer.even_if_unreliable()
-  ratio = model_total(bundles, above) / denominator
-  variance = model_variance(bundles, row => (above.of(row) - ratio * below.of(row)) / denominator)
-  expect_matches(estimate, ratio, variance)
+  numerator = model_total(bundles, above)
+  ratio = numerator / denominator
+
+  // The division comes last, so that a draw that fits the ratio adds exactly zero.
+  variances = model_draws(bundles, row => above.of(row) * denominator - below.of(row) * numerator)
+  expect_matches(estimate, ratio, variances.sum() / denominator.powi(4))
   expect is_close(estimate.low, ratio - caller.z * estimate.standard_error)
   expect is_close(estimate.high, ratio + caller.z * estimate.standard_error)
 
@@ -165,6 +173,21 @@ test "ratios match the model" (
   expect warnings.has(:denominator_near_zero)
     == (denominator.abs() <= model_margin(bundles, below, caller))
   expect not warnings.has(:overflow)
+
+  has_spread = not variances.is_empty()
+  is_sampled = [above, below].any(side => model_is_sampled(bundles, side.label))
+  expect warnings.has(:no_spread) == (is_sampled and not has_spread)
+
+  (draws_above, effective_above) = model_draw_counts(bundles, above)
+  (draws_below, effective_below) = model_draw_counts(bundles, below)
+  var effective_draws = min(effective_above, effective_below)
+  if has_spread {
+    effective_draws = min(effective_draws, equal_draws_worth(variances))
+  }
+
+  expect estimate.draws == min(draws_above, draws_below)
+  expect estimate.effective_draws == effective_draws
+  expect warnings.has(:too_few_draws) == (effective_draws < caller.min_draws)
 }
 
 test "a count rests on its sampled bundles, or on all of them if none was sampled" (

@@ -155,6 +155,6 @@ test "small draws with just one of the labels aren't lost beside large ones with
   // The lost ones stray by 10 each, and the others by a half.
   expected = F64.sqrt(2.0 * (50.0 * 100.0 + 1000.0 * 0.25)) / 2e12
   (above, below) = each(("delivered", "sent"), ("sent", "delivered"))
-  expect tally.ratio(:sum(above), :sum(below)) is some(:reliable(share))
-    and (share.standard_error / expected).is_near(1.0, 1e-4)
+  expect tally.ratio(:sum(above), :sum(below)) is some(share)
+    and (share.even_if_unreliable().standard_error / expected).is_near(1.0, 1e-4)
 }

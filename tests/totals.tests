@@ -70,8 +70,10 @@ test "a count's range never goes below what was recorded" {
 
 test "a label that's listed twice counts once" {
   var tally = Tally.new()
-  tally.add(Event { labels: ["a", "b", "a"] }, Odds.certain())
-  expect tally.count("a").even_if_unreliable().exact == 1
+  var labels: List<Text> = ["a", "b", "a"]
+  for n in 0..each(0, 5, 6, 100) { labels.insert(1, "{n}") }
+  tally.add(Event { labels }, Odds.certain())
+  expect labels.all(label => tally.count(label).even_if_unreliable().exact == 1)
 }
 
 test "a bundle with a value that isn't finite is refused whole" {

@@ -81,28 +81,53 @@ fn sample(traces: [List<Event>], edit rng: random.Rng) -> Tally {
   tally
 }
 
-fn covers(answer: Answer?, truth: F64) -> Bool {
-  answer is some(:reliable(estimate)) and estimate.low <= truth <= estimate.high
+// Of 500 answers, how many have a range that holds the truth, how many are reliable, and how many
+// are both.
+data Score { covering: Int = 0, reliable: Int = 0, both: Int = 0 }
+
+fn score(answers: [Answer?], truth: F64) -> Score {
+  var counted = Score {}
+  for found in answers {
+    answer = found else continue
+    estimate = answer.even_if_unreliable()
+    covers = estimate.low <= truth <= estimate.high
+    counted.covering += Int(covers)
+    counted.reliable += Int(answer is :reliable(_))
+    counted.both += Int(covers and answer is :reliable(_))
+  }
+
+  counted
 }
 
-test "about 95% of ranges hold the truth" {
+// Samples one population 500 times, and scores five questions.
+fn scores(population: Size) -> List<Score> {
   var rng = random.new(1)
-  traces = List.filled_by(4000, _ => make_trace(edit rng))
+  traces = List.filled_by(population, _ => make_trace(edit rng))
+  requests = F64(population)
   failures = F64(traces.count(events => events[0].labels.has("failed")))
   queries = F64(traces.sum(events => events.size - 1))
   time = traces.sum(events => events.sum(event => event.value.to_float()))
   tallies = List.filled_by(500, _ => sample(traces, edit rng))
-
-  // Of 500, 475 should, give or take three standard deviations.
-  for covered in [
-    tallies.count(tally => covers(tally.count("query"), queries)),
-    tallies.count(tally => covers(tally.sum("query"), time)),
-    tallies.count(tally => covers(tally.average("query"), time / queries)),
-    tallies.count(tally => covers(tally.ratio(:sum("query"), :count("request")), time / 4000.0)),
-    tallies.count(
-      tally => covers(tally.ratio(:count("failed"), :count("request")), failures / 4000.0)
+  [
+    score(tallies.map(tally => some(tally.count("query"))), queries),
+    score(tallies.map(tally => some(tally.sum("query"))), time),
+    score(tallies.map(tally => tally.average("query")), time / queries),
+    score(tallies.map(tally => tally.ratio(:sum("query"), :count("request"))), time / requests),
+    score(
+      tallies.map(tally => tally.ratio(:count("failed"), :count("request"))),
+      failures / requests,
     ),
-  ] {
-    expect 460 <= covered <= 490
+  ]
+}
+
+// Of 500 ranges, 475 should hold the truth, give or take three standard deviations.
+test "on about 200 draws, 95% of ranges hold the truth, and nine answers in ten are reliable" {
+  for counted in scores(4000) {
+    expect 460 <= counted.covering <= 490 and counted.reliable >= 450
   }
+}
+
+test "on about 400 draws, 95% of answers are reliable and hold the truth" {
+  set_time_limit(120s)
+  for counted in scores(8000) { expect 460 <= counted.both <= 490 }
 }
