@@ -83,6 +83,11 @@ pub fn Tally.declare_sampled(edit self, label: Str) { @declared_sampled.add(labe
 pub fn Tally.add(edit self, take event: Event, odds: Odds) fails NotFinite {
   claim if fails { identical(self, old self) }
   claim fails == not (old event).value.is_finite()
+  claim every label: Text { @is_denominator(label) == (old self).is_denominator(label) }
+  claim if succeeds {
+    @has_seen_sampling == (old @has_seen_sampling or is_sampled([old event], odds))
+  }
+
   claim if succeeds {
     every label: Text {
       @has_taken_in(old self, [old event], odds, label, :count)
@@ -97,6 +102,7 @@ pub fn Tally.add(edit self, take event: Event, odds: Odds) fails NotFinite {
 // one call, since each call counts as a separate draw.
 pub fn Tally.add_bundle(edit self, events: [Event], odds: Odds) fails NotFinite {
   claim fails == events.any(event => event.value is :real(number) and not number.is_finite())
+  claim every label: Text { @is_denominator(label) == (old self).is_denominator(label) }
   claim if fails { identical(self, old self) }
   claim if succeeds {
     @has_seen_sampling == (old @has_seen_sampling or is_sampled(events, odds))
@@ -198,6 +204,9 @@ fn Tally.may_have_lost_events(self, label: Str) -> Bool {
 
 // The claims are written in terms of these definitions, which are never compiled.
 
+pub spec fn Tally.has_recorded(self, label: Str) -> Bool { @by_label.has(label) }
+pub spec fn Tally.is_denominator(self, label: Str) -> Bool { @pairs.is_denominator(label) }
+
 // How many bundles have gone into one of a label's totals.
 pub spec fn Tally.bundles_in(self, label: Str, measure: Measure) -> Int {
   @stored(label, measure).bundles
@@ -223,7 +232,8 @@ pub spec fn Tally.has_taken_in(
   was = before.exact_total(label, measure)
   now = @exact_total(label, measure)
 
-  @bundles_in(label, measure)
+  @has_recorded(label) == (before.has_recorded(label) or is_present)
+    and @bundles_in(label, measure)
       == before.bundles_in(label, measure) + (if is_present { 1 } else { 0 })
     and (now is not none) == (was is not none and stays_exact)
     and if was is some(earlier) and now is some(later) {

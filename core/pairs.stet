@@ -33,6 +33,8 @@ pub fn Pairs.is_denominator(self, label: Str) -> Bool { @by_denominator.has(labe
 
 // `subtotals` are those of `events`.
 pub fn Pairs.add_bundle(edit self, events: [Event], subtotals: Map<Text, Subtotal>, odds: Odds) {
+  claim every label: Text { @is_denominator(label) == (old self).is_denominator(label) }
+
   if not is_sampled(events, odds) { return }
 
   thinning = Thinning.of(events, odds, label => @is_denominator(label))

@@ -158,3 +158,16 @@ test "small draws with just one of the labels aren't lost beside large ones with
   expect tally.ratio(:sum(above), :sum(below)) is some(share)
     and (share.even_if_unreliable().standard_error / expected).is_near(1.0, 1e-4)
 }
+
+test "a denominator that's declared after other labels' events gives the same ratio" {
+  var early = over_requests(), late = Tally.new()
+  add_many(edit early, 50, event("query"), one_in: 10)
+  add_many(edit late, 50, event("query"), one_in: 10)
+  for _ in 0..50 {
+    late.declare_denominator("request")  // Repeating it mustn't lose what has been recorded.
+    early.add_bundle([event("request"), event("query")], Odds.one_in(10))
+    late.add_bundle([event("request"), event("query")], Odds.one_in(10))
+  }
+
+  expect per_request(late, "query") == per_request(early, "query")
+}

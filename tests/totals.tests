@@ -130,3 +130,11 @@ test "an empty bundle is no draw, and one with many labels is one draw for each"
   expect tally.labels().size == 20_001
   expect tally.labels().all(label => tally.count(label).even_if_unreliable().draws == 1)
 }
+
+test "declaring a label as sampled also covers the events that came before" {
+  var tally = Tally.new()
+  add_many(edit tally, 40, event("request"), one_in: 1)
+  tally.declare_sampled("request")
+  expect "{tally.sum("request")}" == "40 [unreliable: too few draws]"
+  expect tally.average("request") is some(:unreliable(_, [:too_few_draws, :no_spread]))
+}
