@@ -1,7 +1,10 @@
 // The package's promises, for any calls in any order. This file is only here for its proofs, and
 // the package's users can't import it.
 
-import ./core/meaning { has_label, is_whole_and_unthinned, whole_total }
+import ./core/answer { is_fairly_judged }
+import ./core/meaning {
+  has_label, is_whole_and_unthinned, may_add_error, must_add_error, samples_label, whole_total,
+}
 import ./sampled { Answer, Event, Measure, Odds, Quantity, Standards, Tally }
 
 pub type Call =
@@ -13,7 +16,9 @@ pub type Call =
 // All that a tally has been told. The caller carries on after a call that's refused.
 pub data History { standards: Standards, calls: List<Call> }
 
-pub fn total_after(history: History, label: Text, measure: Measure) -> Answer {
+pub fn total_after(history: History, quantity: Quantity) -> Answer {
+  spec label = quantity.label()
+  spec measure = quantity.measure()
   spec calls = history.calls
   spec draws = bundles_with(calls, label)
 
@@ -34,69 +39,58 @@ pub fn total_after(history: History, label: Text, measure: Measure) -> Answer {
       and (draws > 0 or is_unsampled(calls))
   }
 
-  claim rests_on_at_most(result, draws, history.standards)
+  claim is_judged(result, history, quantity, quantity)
 
-  tally = replay(history, label, measure)
-  match measure {
-    :count => tally.count(label)
-    :sum => tally.sum(label)
+  tally = replay(history, quantity, quantity)
+  match quantity {
+    :count(counted) => tally.count(counted)
+    :sum(summed) => tally.sum(summed)
   }
 }
 
 pub fn average_after(history: History, label: Text) -> Answer? {
-  claim if result is some(answer) {
-    rests_on_at_most(answer, bundles_with(history.calls, label), history.standards)
-  }
+  claim if result is some(found) { is_judged(found, history, :sum(label), :count(label)) }
 
-  replay(history, label, :count).average(label)
+  replay(history, :sum(label), :count(label)).average(label)
 }
 
-// `side` is either of the two totals.
-pub fn ratio_after(
-  history: History,
-  numerator: Quantity,
-  denominator: Quantity,
-  side: Quantity,
-) -> Answer? {
-  require side == numerator or side == denominator
+pub fn ratio_after(history: History, numerator: Quantity, denominator: Quantity) -> Answer? {
+  claim succeeds
+    == (numerator.label() == denominator.label()
+      or is_declared_in_time(history.calls, denominator.label()))
+  claim if succeeds and result is some(found) { is_judged(found, history, numerator, denominator) }
 
-  claim if side == denominator {
-    succeeds
-      == (numerator.label() == side.label() or is_declared_in_time(history.calls, side.label()))
-  }
-
-  claim if succeeds and result is some(answer) {
-    rests_on_at_most(answer, bundles_with(history.calls, side.label()), history.standards)
-  }
-
-  replay(history, side.label(), side.measure()).ratio(numerator, denominator)
+  replay(history, numerator, denominator).ratio(numerator, denominator)
 }
 
-// The label and the measure only say which total the claims are about.
-fn replay(history: History, label: Text, measure: Measure) -> Tally {
+// The two quantities only say which totals the claims are about.
+fn replay(history: History, first: Quantity, second: Quantity) -> Tally {
   claim identical(result.standards, history.standards)
-  claim holds(result, history.calls, label, measure)
+  claim holds(result, history.calls, first.label(), first.measure())
+  claim has_right_draws(result, history.calls, first)
+  claim has_right_draws(result, history.calls, second)
 
   var tally = Tally.new(history.standards)
   for at, call in history.calls {
     invariant identical(tally.standards, history.standards)
-    invariant holds(tally, history.calls[..at], label, measure)
+    invariant holds(tally, history.calls[..at], first.label(), first.measure())
+    invariant holds(tally, history.calls[..at], second.label(), second.measure())
 
-    make(call, edit tally, label, measure)
+    spec before = tally
+    make(call, edit tally)
+    prove has_followed(before, tally, call, first.label(), first.measure())
+    prove has_followed(before, tally, call, second.label(), second.measure())
   }
 
   tally
 }
 
-fn make(call: Call, edit tally: Tally, label: Text, measure: Measure) {
+fn make(call: Call, edit tally: Tally) {
   claim identical(tally.standards, (old tally).standards)
-  claim tally.has_taken_in(old tally, call.events(), call.odds(), label, measure)
-  claim tally.has_seen_sampling == ((old tally).has_seen_sampling or not call.is_unsampled())
-  claim tally.declared_sampled.has(label)
-    == ((old tally).declared_sampled.has(label) or call.declares_sampled(label))
-  claim tally.is_denominator(label)
-    == ((old tally).is_denominator(label)
-      or (call.declares_denominator(label) and not (old tally).has_recorded(label)))
+  claim every label: Text {
+    has_followed(old tally, tally, call, label, :count)
+      and has_followed(old tally, tally, call, label, :sum)
+  }
 
   match call {
     :declare_denominator(declared) => tally.declare_denominator(declared) catch _ {}
@@ -106,9 +100,28 @@ fn make(call: Call, edit tally: Tally, label: Text, measure: Measure) {
   }
 }
 
+spec fn has_followed(
+  before: Tally,
+  after: Tally,
+  call: Call,
+  label: Str,
+  measure: Measure,
+) -> Bool {
+  after.has_taken_in(before, call.events(), call.odds(), label, measure)
+    and after.has_seen_sampling == (before.has_seen_sampling or not call.is_unsampled())
+    and after.declared_sampled.has(label)
+      == (before.declared_sampled.has(label) or call.declares_sampled(label))
+    and after.is_denominator(label)
+      == (before.is_denominator(label)
+        or (call.declares_denominator(label) and not before.has_recorded(label)))
+}
+
 spec fn holds(tally: Tally, calls: [Call], label: Str, measure: Measure) -> Bool {
   exact = tally.exact_total(label, measure)
   tally.bundles_in(label, measure) == bundles_with(calls, label)
+    and tally.has_sampled_event(label, measure) == has_sampled_event(calls, label)
+    and fewest_uncertain(calls, label, measure) <= tally.uncertain_bundles_in(label, measure)
+    and tally.uncertain_bundles_in(label, measure) <= most_uncertain(calls, label, measure)
     and tally.has_recorded(label) == (bundles_with(calls, label) > 0)
     and tally.is_denominator(label) == is_declared_in_time(calls, label)
     and tally.has_seen_sampling == not is_unsampled(calls)
@@ -117,13 +130,54 @@ spec fn holds(tally: Tally, calls: [Call], label: Str, measure: Measure) -> Bool
     and if exact is some(whole) { whole == true_total(calls, label, measure) }
 }
 
-// No bundle counts as more than one draw, and too few bundles are marked as too few draws.
-spec fn rests_on_at_most(answer: Answer, bundles: Int, standards: Standards) -> Bool {
-  draws = answer.even_if_unreliable().draws
-  draws <= bundles
-    and if draws < standards.min_draws {
-      answer is :unreliable(_, warnings) and warnings.has(:too_few_draws)
-    }
+spec fn has_right_draws(tally: Tally, calls: [Call], quantity: Quantity) -> Bool {
+  tally.counts_as_sampled(quantity) == counts_as_sampled(calls, quantity.label())
+    and fewest_draws(calls, quantity) <= tally.draws_in(quantity) <= most_draws(calls, quantity)
+    and tally.draws_in(quantity) <= bundles_with(calls, quantity.label())
+}
+
+// An answer has the draws of whichever of its totals has fewer, and is judged by them. No bundle
+// counts as more than one.
+spec fn is_judged(found: Answer, history: History, first: Quantity, second: Quantity) -> Bool {
+  calls = history.calls
+  draws = found.even_if_unreliable().draws
+  is_sampled = counts_as_sampled(calls, first.label()) or counts_as_sampled(calls, second.label())
+
+  draws >= min(fewest_draws(calls, first), fewest_draws(calls, second))
+    and draws <= min(most_draws(calls, first), most_draws(calls, second))
+    and draws <= min(bundles_with(calls, first.label()), bundles_with(calls, second.label()))
+    and is_fairly_judged(found, is_sampled, history.standards)
+}
+
+spec fn fewest_draws(calls: [Call], quantity: Quantity) -> Int {
+  label = quantity.label()
+  if not counts_as_sampled(calls, label) { return bundles_with(calls, label) }
+  fewest_uncertain(calls, label, quantity.measure())
+}
+
+spec fn most_draws(calls: [Call], quantity: Quantity) -> Int {
+  label = quantity.label()
+  if not counts_as_sampled(calls, label) { return bundles_with(calls, label) }
+  most_uncertain(calls, label, quantity.measure())
+}
+
+spec fn fewest_uncertain(calls: [Call], label: Str, measure: Measure) -> Int {
+  calls.count(call => must_add_error(call.events(), call.odds(), label, measure))
+}
+
+spec fn most_uncertain(calls: [Call], label: Str, measure: Measure) -> Int {
+  calls.count(call => may_add_error(call.events(), call.odds(), label, measure))
+}
+
+spec fn has_sampled_event(calls: [Call], label: Str) -> Bool {
+  calls.any(call => samples_label(call.events(), call.odds(), label))
+}
+
+// Whether any of the label's events may have been dropped.
+spec fn counts_as_sampled(calls: [Call], label: Str) -> Bool {
+  has_sampled_event(calls, label)
+    or is_declared_sampled(calls, label)
+    or (bundles_with(calls, label) == 0 and not is_unsampled(calls))
 }
 
 // The bundle that a call records. A declaration records nothing, and nor does a refused call.

@@ -7,10 +7,12 @@
 
 pub module
 
-import ./core/answer { judge }
+import ./core/answer { is_fairly_judged, judge }
 import ./core/bundle { is_sampled, subtotals_by_label }
 import ./core/event as event_types
-import ./core/meaning { has_label, is_whole_and_unthinned, whole_total }
+import ./core/meaning {
+  has_label, is_whole_and_unthinned, may_add_error, must_add_error, samples_label, whole_total,
+}
 import ./core/odds as odds_types
 import ./core/pairs { Pairs }
 import ./core/quantity as quantity_types
@@ -143,6 +145,8 @@ pub fn Tally.labels(self) -> List<Text> { @by_label.keys() }
 
 // Estimates how many events had this label, including those that were dropped.
 pub fn Tally.count(self, label: Str) -> Answer {
+  claim @has_judged(result, :count(label), :count(label))
+
   total = @total(:count(label))
   estimate = total.estimate(@standards)
 
@@ -158,6 +162,8 @@ pub fn Tally.count(self, label: Str) -> Answer {
 
 // Estimates the sum of the values of the events that had this label.
 pub fn Tally.sum(self, label: Str) -> Answer {
+  claim @has_judged(result, :sum(label), :sum(label))
+
   total = @total(:sum(label))
   judge(total.estimate(@standards), total.doubts(@standards), @standards)
 }
@@ -176,6 +182,8 @@ pub fn Tally.ratio(self, numerator: Quantity, denominator: Quantity) -> Answer? 
 }
 
 fn Tally.quotient(self, numerator: Quantity, denominator: Quantity) -> Answer? {
+  claim if result is some(found) { @has_judged(found, numerator, denominator) }
+
   divide(
     @total(numerator),
     @total(denominator),
@@ -212,6 +220,27 @@ pub spec fn Tally.bundles_in(self, label: Str, measure: Measure) -> Int {
   @stored(label, measure).bundles
 }
 
+// How many of those added to its error.
+pub spec fn Tally.uncertain_bundles_in(self, label: Str, measure: Measure) -> Int {
+  @stored(label, measure).uncertain_bundles
+}
+
+pub spec fn Tally.has_sampled_event(self, label: Str, measure: Measure) -> Bool {
+  @stored(label, measure).amount.is_sampled
+}
+
+pub spec fn Tally.counts_as_sampled(self, quantity: Quantity) -> Bool {
+  @total(quantity).amount.is_sampled
+}
+
+pub spec fn Tally.draws_in(self, quantity: Quantity) -> Int { @total(quantity).draws() }
+
+// Whether an answer has the draws and the warnings that it should, given the totals that it's from.
+pub spec fn Tally.has_judged(self, found: Answer, first: Quantity, second: Quantity) -> Bool {
+  found.even_if_unreliable().draws == min(@draws_in(first), @draws_in(second))
+    and is_fairly_judged(found, @counts_as_sampled(first) or @counts_as_sampled(second), @standards)
+}
+
 // A total of what was recorded, if all of that was whole and certain to be kept.
 pub spec fn Tally.exact_total(self, label: Str, measure: Measure) -> i128? {
   @stored(label, measure).amount.exact
@@ -231,10 +260,15 @@ pub spec fn Tally.has_taken_in(
     not is_present or (odds.is_certain() and is_whole_and_unthinned(events, label, measure))
   was = before.exact_total(label, measure)
   now = @exact_total(label, measure)
+  new_draws = @uncertain_bundles_in(label, measure) - before.uncertain_bundles_in(label, measure)
 
   @has_recorded(label) == (before.has_recorded(label) or is_present)
     and @bundles_in(label, measure)
       == before.bundles_in(label, measure) + (if is_present { 1 } else { 0 })
+    and @has_sampled_event(label, measure)
+      == (before.has_sampled_event(label, measure) or samples_label(events, odds, label))
+    and Int(must_add_error(events, odds, label, measure)) <= new_draws
+    and new_draws <= Int(may_add_error(events, odds, label, measure))
     and (now is not none) == (was is not none and stays_exact)
     and if was is some(earlier) and now is some(later) {
       later == earlier + whole_total(events, label, measure)

@@ -18,8 +18,11 @@ pub type Amount {
   // The total itself, for as long as every value is whole and was certain to be kept.
   pub readonly exact: i128? = 0,
   pub readonly is_sampled: Bool = false,
+  // Whether anything other than zero was scaled up, even if its variance is too small for a float.
+  pub readonly has_error: Bool = false,
 }
   claim if @is_sampled { @exact is none }
+  claim if @has_error { @is_sampled }
 
 pub fn Amount.zero() -> Amount { Amount {} }
 
@@ -30,6 +33,10 @@ pub fn Amount.of(value: Value) -> Amount {
 
 pub fn Amount.scaled(self) -> F64 {
   if @exact is some(whole) { F64(whole) } else { @rounded + @rounding }
+}
+
+fn Amount.is_zero(self) -> Bool {
+  if @exact is some(whole) { whole == 0 } else { @scaled() == 0.0 }
 }
 
 pub fn Amount.kept_at(self, odds: Odds) -> Amount {
@@ -44,6 +51,7 @@ pub fn Amount.kept_at(self, odds: Odds) -> Amount {
     variance: odds.scale() * @variance + odds.unit_variance() * total * total,
     exact: none,
     is_sampled: true,
+    has_error: @has_error or not @is_zero(),
   }
 }
 
@@ -58,5 +66,6 @@ pub fn Amount.plus(self, other: Amount) -> Amount {
     // It would take 2^64 events to overflow this.
     exact: if @exact is some(ours) and other.exact is some(theirs) { ours + theirs } else { none },
     is_sampled: @is_sampled or other.is_sampled,
+    has_error: @has_error or other.has_error,
   }
 }

@@ -105,3 +105,19 @@ pub Answer is Shown {
     }
   }
 }
+
+// Whether an answer is marked as having too few draws just when it should be, and has no other
+// warning that it doesn't deserve if nothing in it was sampled.
+pub spec fn is_fairly_judged(answer: Answer, is_sampled: Bool, standards: Standards) -> Bool {
+  estimate = answer.even_if_unreliable()
+  has_enough = estimate.effective_draws >= standards.min_draws
+  fits = estimate.low.is_finite() and estimate.high.is_finite()
+
+  min(1, estimate.draws) <= estimate.effective_draws <= estimate.draws
+    and (answer is :unreliable(_, warnings) and warnings.has(:too_few_draws)) == not has_enough
+    and if not is_sampled {
+      estimate.effective_draws == estimate.draws
+        and estimate.standard_error == 0.0
+        and (answer is :reliable(_)) == (has_enough and fits)
+    }
+}

@@ -2,7 +2,10 @@
 
 import ./amount { Amount }
 import ./event { Event }
-import ./meaning { has_label, is_whole_and_unthinned, leaves_exact, whole_part, whole_total }
+import ./meaning {
+  has_label, is_thinned, is_thinned_and_nonzero, is_whole_and_unthinned, leaves_exact, whole_part,
+  whole_total,
+}
 import ./odds { Odds }
 import ./quantity { Measure }
 
@@ -113,7 +116,9 @@ spec fn adds_up(subtotals: Map<Text, Subtotal>, events: [Event], label: Str) -> 
 }
 
 spec fn is_total_of(amount: Amount, events: [Event], label: Str, measure: Measure) -> Bool {
-  (amount.exact is not none) == is_whole_and_unthinned(events, label, measure)
+  amount.is_sampled == events.any(event => is_thinned(event, label))
+    and amount.has_error == events.any(event => is_thinned_and_nonzero(event, label, measure))
+    and (amount.exact is not none) == is_whole_and_unthinned(events, label, measure)
     and if amount.exact is some(whole) { whole == whole_total(events, label, measure) }
 }
 
@@ -124,7 +129,10 @@ spec fn has_gained(
   label: Str,
   measure: Measure,
 ) -> Bool {
-  (after.exact is not none) == (before.exact is not none and leaves_exact(event, label, measure))
+  after.is_sampled == (before.is_sampled or is_thinned(event, label))
+    and after.has_error == (before.has_error or is_thinned_and_nonzero(event, label, measure))
+    and (after.exact is not none)
+      == (before.exact is not none and leaves_exact(event, label, measure))
     and if before.exact is some(was) and after.exact is some(now) {
       now == was + whole_part(event, label, measure)
     }

@@ -1,6 +1,6 @@
 // Divides one total by another. The error comes from the usual first-order (Taylor) approximation.
 
-import ./answer { Answer, Warning, estimate_around, judge }
+import ./answer { Answer, Warning, estimate_around, is_fairly_judged, judge }
 import ./standards { Standards }
 import ./total { Total }
 import ./variance { Variance }
@@ -15,6 +15,16 @@ pub fn divide(
   variance_at: fn(F64) -> Variance,
   standards: Standards,
 ) -> Answer? {
+  claim (result is none) == (denominator.amount.scaled() == 0.0)
+  claim if result is some(answer) {
+    answer.even_if_unreliable().draws == min(numerator.draws(), denominator.draws())
+      and is_fairly_judged(
+        answer,
+        numerator.amount.is_sampled or denominator.amount.is_sampled,
+        standards,
+      )
+  }
+
   above = numerator.estimate(standards)
   below = denominator.estimate(standards)
   if below.value == 0.0 { return none }

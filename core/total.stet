@@ -10,7 +10,7 @@ pub type Total {
   pub readonly amount: Amount = Amount.zero(),
   pub readonly bundles: Int = 0,
   // The bundles that added to the variance.
-  uncertain_bundles: Int = 0,
+  pub readonly uncertain_bundles: Int = 0,
   // The sum of the squares of what each of those added.
   squared_variances: F64 = 0.0,
   // A draw is weighed by what scaling added to it, so a large value that was certain weighs
@@ -18,6 +18,7 @@ pub type Total {
   heaviest: Heaviest = Heaviest.new(),
 }
   claim 0 <= @uncertain_bundles <= @bundles
+  claim @amount.is_sampled or @heaviest.sum() == 0.0
 
 pub fn Total.new() -> Total { Total {} }
 
@@ -25,7 +26,7 @@ pub fn Total.new() -> Total { Total {} }
 pub fn Total.add_draw(edit self, draw: Amount) {
   @amount = @amount.plus(draw)
   @bundles += 1
-  if draw.variance > 0.0 { @uncertain_bundles += 1 }
+  if draw.has_error { @uncertain_bundles += 1 }
   @squared_variances += draw.variance * draw.variance
 
   // In a draw that was certain, these two can differ only by rounding.
@@ -36,6 +37,9 @@ pub fn Total.add_draw(edit self, draw: Amount) {
 pub fn Total.as_sampled(self) -> Total { Total { ..self, amount: @amount.as_sampled() } }
 
 pub fn Total.estimate(self, standards: Standards) -> Estimate {
+  claim result.draws == @draws()
+  claim min(1, result.draws) <= result.effective_draws <= result.draws
+
   value = @amount.scaled()
   if @amount.is_sampled {
     variance = Variance { total: @amount.variance, squares: @squared_variances }
@@ -55,9 +59,15 @@ pub fn Total.estimate(self, standards: Standards) -> Estimate {
 }
 
 pub fn Total.doubts(self, standards: Standards) -> List<Warning> {
+  claim result.is_empty() or (result == [:dominated] and @amount.is_sampled)
+
   if @heaviest.sum() > standards.max_heavy_share * @amount.scaled().abs() {
     [:dominated]
   } else {
     []
   }
+}
+
+pub spec fn Total.draws(self) -> Int {
+  if @amount.is_sampled { @uncertain_bundles } else { @bundles }
 }

@@ -11,6 +11,8 @@ const rounding_allowance = 1.000001
 pub fn Variance.effective_draws(self, at_most: Int) -> Int {
   require at_most >= 0
 
+  claim min(1, at_most) <= result <= at_most
+
   at_least = min(1, at_most)
 
   // Squares that a float can't hold say nothing about how the variance is shared.
