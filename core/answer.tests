@@ -18,6 +18,10 @@ test "a number that overflowed is never reliable" {
   expect answer(1.0, broken).warnings() == [:overflow]
 }
 
+test "a range that overflows at only one end is never reliable" {
+  expect answer(each(1.7e308, -1.7e308), 1e307).warnings() == [:overflow]
+}
+
 test "an answer prints the digits that its error supports, and its warnings" {
   expect "{answer(31_000.4, 500.0)}" == "31000 (30020 to 31980)"
   expect "{answer(0.0123456, 0.001)}" == "0.0123 (0.0104 to 0.0143)"

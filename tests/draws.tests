@@ -48,6 +48,13 @@ test "30 equal draws are enough, however their variances round" {
   expect tally.count("size") is :reliable(_) and tally.sum("size") is :reliable(_)
 }
 
+test "29 equal draws and a smaller one aren't rounded up to 30" {
+  var tally = Tally.new()
+  add_many(edit tally, 29, event("size", 10), one_in: 10)
+  tally.add(event("size", 9), Odds.one_in(10))
+  expect tally.sum("size").warnings() == [:too_few_draws]
+}
+
 test "a draw that makes nearly all of the error is noticed at any magnitude" {
   unit = F64.powi(10.0, each(-170..=170))
   var tally = Tally.new()
@@ -87,6 +94,16 @@ test "a few small failures are noticed beside successes of any size, either way 
 
   (above, below) = each(("succeeded", "request"), ("request", "succeeded"))
   expect found(tally.ratio(:sum(above), :sum(below))).warnings() == [:too_few_draws]
+}
+
+test "a failure is noticed even where rounding loses the square of its variance" {
+  size = Int.pow(10, each(7..=9))
+  var tally = Tally.new()
+  for label in ["request", "succeeded"] { tally.declare_denominator(label) }
+  tally.add(outcome("failed"), Odds.one_in(3))
+  for n in 0..200 { tally.add(outcome("succeeded", size + n), Odds.one_in(3)) }
+  (above, below) = each(("succeeded", "request"), ("request", "succeeded"))
+  expect effective_draws(found(tally.ratio(:sum(above), :sum(below)))) == 1
 }
 
 test "enough small failures are enough beside successes a million times their size" {

@@ -1,6 +1,7 @@
 // Compares the package with the textbook estimator, which keeps every event and visits every pair
 // of them. That is a different formula for the variance than the one that the package uses.
 
+import random
 import sampled { Answer, Estimate, Event, Odds, Quantity, Standards, Tally }
 import ./helpers { is_close }
 
@@ -128,7 +129,7 @@ fn expect_matches(estimate: Estimate, value: F64, variance: F64) {
   expect (estimate.standard_error.powi(2) - variance).abs() <= 1e-9 * variance + 1e-15
 }
 
-test "counts and sums match the model" (bundles: List<Bundle>, question: Question, caller: Caller) {
+fn expect_total_matches(bundles: [Bundle], question: Question, caller: Caller) {
   answer = question.ask(tally_of(bundles, caller))
   estimate = answer.even_if_unreliable()
   total = model_total(bundles, question)
@@ -146,12 +147,7 @@ test "counts and sums match the model" (bundles: List<Bundle>, question: Questio
   expect answer.warnings().has(:too_few_draws) == (effective_draws < caller.min_draws)
 }
 
-test "ratios match the model" (
-  bundles: List<Bundle>,
-  above: Question,
-  below: Question,
-  caller: Caller,
-) {
+fn expect_ratio_matches(bundles: [Bundle], above: Question, below: Question, caller: Caller) {
   found = tally_of(bundles, caller).ratio(above.quantity(), below.quantity())
   denominator = model_total(bundles, below)
   expect (found is none) == (denominator == 0.0)
@@ -188,6 +184,44 @@ test "ratios match the model" (
   expect estimate.draws == min(draws_above, draws_below)
   expect estimate.effective_draws == effective_draws
   expect warnings.has(:too_few_draws) == (effective_draws < caller.min_draws)
+}
+
+test "counts and sums match the model" (bundles: List<Bundle>, question: Question, caller: Caller) {
+  expect_total_matches(bundles, question, caller)
+}
+
+test "ratios match the model" (
+  bundles: List<Bundle>,
+  above: Question,
+  below: Question,
+  caller: Caller,
+) {
+  expect_ratio_matches(bundles, above, below, caller)
+}
+
+// Generated bundles seldom share an error evenly enough to reach a minimum, so these are more
+// alike.
+fn similar_bundle(edit rng: random.Rng, lowest: i8) -> Bundle {
+  rows = List.filled_by(1 + rng.below(2), _ => Row {
+    labels: Label.all.filter(_ => rng.chance(0.8)),
+    halves: i8(lowest + rng.below(8)),
+    one_in: if rng.chance(0.1) { 2 } else { 1 },
+  })
+
+  Bundle { rows, one_in: if rng.chance(0.2) { 1 } else { 4 } }
+}
+
+test "every question matches the model on bundles that are alike" {
+  seed = each(0..24)
+  var rng = random.new(u64(seed))
+  bundles =
+    List.filled_by(4 + 2 * seed, _ => similar_bundle(edit rng, if seed % 2 == 0 { 5 } else { -12 }))
+  caller = Caller.all[seed % 3]
+  questions = Label.all.flat_map(label => [false, true].map(is_sum => Question { label, is_sum }))
+  for above in questions {
+    expect_total_matches(bundles, above, caller)
+    for below in questions { expect_ratio_matches(bundles, above, below, caller) }
+  }
 }
 
 test "a count rests on its sampled bundles, or on all of them if none was sampled" (

@@ -35,7 +35,8 @@ test "an average's error isn't lost beside a large offset" {
 
 test "a sample whose values are all the same isn't taken to have no error" {
   var tally = Tally.new()
-  add_many(edit tally, 1000, Event { labels: ["size"], value: :real(0.1) }, one_in: 7)
+  size = each(0.1, -0.1, 1e-9, 123_456_789.1)
+  add_many(edit tally, 1000, Event { labels: ["size"], value: :real(size) }, one_in: 7)
   expect average(tally, "size").warnings() == [:no_spread]
 }
 

@@ -138,3 +138,22 @@ test "declaring a label as sampled also covers the events that came before" {
   expect "{tally.sum("request")}" == "40 [unreliable: too few draws]"
   expect tally.average("request") is some(:unreliable(_, [:too_few_draws, :no_spread]))
 }
+
+test "a fraction survives values that cancel within its bundle, in either order" {
+  large = each(1e30, -1e30)
+  values = each([large, 0.25, -large], [0.25, large, -large])
+  var tally = Tally.new()
+  tally.add_bundle(values.map(x => Event { labels: ["change"], value: :real(x) }), Odds.certain())
+  expect tally.sum("change").even_if_unreliable().value == 0.25
+}
+
+test "a bundle whose values cancel is a draw for the count, but not for the sum" {
+  size = each(5.0, 0.1)
+  var tally = Tally.new()
+  tally.add_bundle(
+    [size, -size].map(x => Event { labels: ["change"], value: :real(x) }),
+    Odds.one_in(2),
+  )
+  expect tally.count("change").even_if_unreliable().draws == 1
+  expect tally.sum("change").even_if_unreliable().draws == 0
+}
