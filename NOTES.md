@@ -1,6 +1,10 @@
 # Notes
 
 ## Open questions
+- **Is it too strict to ask for 30 effective draws?** The spec says that too few draws are "always"
+  marked, so 29 heavy draws can't be topped up with ones that add almost no error. The price is that
+  some sound answers on skewed data are marked too. An average of 1,000 lognormal values (σ = 1) is
+  marked about half the time. A caller who'd take that risk can lower `min_draws`.
 - **Is an exact total of only a few events unreliable?** The spec says that too few draws are
   "always" marked, so it is. Three failures that were all kept give exactly 3, with no error, and
   with the warning. A few certain events can't show that no sampled ones were dropped beside them.
@@ -15,12 +19,14 @@
 1. If nothing was sampled away, my whole-number totals are exact, however large, and their error is
    zero.
 2. A bundle counts as one draw, however many events it holds.
-3. An answer that rests on too few draws is always marked as unreliable.
+3. An answer that rests on too few draws is always marked as unreliable, even if it has many others
+   that add almost nothing to its error.
 4. Totals lean neither high nor low: over all the samples that could have been kept, they average
    to the truth, and their stated errors match how much they really vary.
 5. I'm warned when a few heavily scaled events dominate an answer.
 6. A total that includes a sampled event is never called exact.
 7. A call that's refused changes nothing.
+8. An exact total with enough draws is never called unreliable.
 
 ## Other rules
 - A label that's listed twice on one event counts once.
@@ -29,4 +35,9 @@
 - A `:real` value counts as a whole number if it has no fraction and fits in an Int.
 - A ratio over an undeclared denominator is refused even if nothing was sampled, so that the mistake
   shows before sampling is turned on.
+- A rate and its complement have the same error, but near the minimum only the rarer may be marked,
+  since its numerator has too few draws. That happens with 25 failures in 200.
+- If floats can't show how an error is shared, the answer is marked as having too few draws. That
+  takes sampled values above about 1e75 or below 1e-75, or a ratio whose error comes from draws that
+  have just one of its labels and are millions of times smaller than the rest.
 - A printed estimate has enough decimal places to show two digits of its error.

@@ -54,34 +54,41 @@ An event has any number of `labels`, and a `value` that's `:whole(n)` or `:real(
 ## Asking
 `count(label)`, `sum(label)`, `average(label)` and `ratio(numerator, denominator)` give an answer, except that the last two give none if they would divide by zero. A ratio's sides are each `:count(label)` or `:sum(label)`. `labels()` lists the labels.
 
-An answer is `:reliable(estimate)` or `:unreliable(estimate, warnings)`, and `even_if_unreliable()` returns the estimate of either. An estimate has a `value`, a `standard_error`, a range from `low` to `high`, and its number of `draws`. An unsampled total of whole numbers also has `exact`, a 128-bit integer.
+An answer is `:reliable(estimate)` or `:unreliable(estimate, warnings)`, and `even_if_unreliable()` returns the estimate of either. An estimate has a `value`, a `standard_error`, a range from `low` to `high`, its number of `draws`, and its `effective_draws`. An unsampled total of whole numbers also has `exact`, a 128-bit integer.
 
 | Warning | When |
 |-|-|
-| `:too_few_draws` | It rests on fewer than 30 draws, even if it's exact. If anything in it was sampled, only the draws that add to its error count. |
+| `:too_few_draws` | It has fewer than 30 effective draws, even if it's exact. |
 | `:dominated` | Scaling up the five heaviest draws moved the total by more than a quarter of its size. |
 | `:denominator_near_zero` | The range of a ratio's denominator includes zero. |
 | `:no_spread` | Every sampled draw gave the same ratio, so the sample can't show the error. |
 | `:overflow` | The estimate or its variance is too large for a float. |
 
-An average or a ratio has too few draws, or is dominated, if either of its totals is. To change the defaults, write `Tally.new(Standards { confidence: 0.99, min_draws: 100, max_heavy_share: 0.1 })`.
+If anything in a total was sampled, its draws are only the bundles that add to its error. Its effective draws say how many equal draws those are worth. So 5,000 events kept at 99 in 100 and one kept at 1 in 1000 are 5,001 draws, but 1 effective draw. Uneven values also take more draws: an average needs about 100 if they're bell-shaped, 300 if they're exponential, and thousands if they have a long tail.
+
+An average or a ratio has too few draws, or is dominated, if either of its totals is. It also has too few if its own error comes from too few, as the rate of 199 successes in 200 does.
+
+To change the defaults, write `Tally.new(Standards { confidence: 0.99, min_draws: 100, max_heavy_share: 0.1 })`.
 
 ## Method and cost
-Totals use the Horvitz–Thompson estimator, which assumes that each decision to keep something was independent of the others. Ranges use the normal approximation, at 95% by default, and a ratio's error is first-order. No sample can show a rare, huge value that it missed, so ranges are too narrow for such data unless those values are always kept.
+Totals use the Horvitz–Thompson estimator, which assumes that each decision to keep something was independent of the others. Ranges use the normal approximation, at 95% by default, and a ratio's error is first-order. Effective draws are (Σv)² / Σv², where v is the variance that each draw adds (Welch–Satterthwaite). No sample can show a rare, huge value that it missed, so ranges are too narrow for such data unless those values are always kept.
 
-A tally keeps no events. It takes under 1 KB for each label, and a little more for each denominator that the label is sampled with. In bench/main.stet, one core records over 2 million events a second.
+A tally keeps no events. It takes under 1 KB for each label, and about 600 bytes more for each denominator that the label is sampled with. In bench/main.stet, one core records over 2 million events a second.
 
 ## What's proved
-For any declarations followed by any bundles (proved.stet):
+For any calls in any order, including those that are refused (proved.stet):
 - If nothing was sampled or declared as sampled, each count and each sum of `:whole` values is exact, with zero error. Once a label has been recorded, that holds for it however other labels are sampled.
-- A total that's called exact is the true total of what was recorded, and includes no sampled event.
+- A total's `exact`, if it has one, is the true total of what was recorded, and includes no sampled event.
 - No count, sum, average or ratio takes a bundle as more than one draw.
-- Each of those is marked as unreliable if it has fewer draws than the minimum.
-- Events are refused only if a value isn't finite, and a refused call leaves the tally as it was.
+- An unsampled total has a draw for every bundle with its label. A sampled count has one for just those in which the label was sampled. A sampled sum has one for at least each of those whose `:whole` values don't cancel, if it has no `:real` ones. An average or a ratio has the draws of whichever total has fewer.
+- An answer is marked as having too few draws if, and only if, its effective draws are under the minimum. Those are never more than its draws, and equal them if nothing in it was sampled.
+- An unsampled answer with enough draws is reliable, unless its range isn't finite.
+- Events are refused just when a value isn't finite, and a ratio just when it's over another label that wasn't declared in time. A refused call leaves the tally as it was.
 
-The rest is only tested:
-- Scaled totals, ratios and their errors, including a bundle's effect on the error and which bundles count as draws, are compared with a plain textbook version.
+The proofs stop at floating-point arithmetic, so the rest is only tested:
+- **How many effective draws a sampled answer has, and so whether it's called reliable.** The proofs only put them between 1 and its draws. Tests check both sides of the minimum, on uneven odds and values, rare failures and extreme sizes.
+- Values, errors, ranges, draws, effective draws and warnings are compared with a plain textbook version, under three sets of standards. That includes the draws of a sum of fractions, and when a ratio is none.
 - That sums and their variances are unbiased is checked over every possible sample of a small population, and that 95% ranges hold the truth about that often, by simulation.
-- The other warnings, turning a probability into odds, and telling whether a `:real` is whole, have example tests.
+- Overflow, the scale of each kind of odds, printing, and telling whether a `:real` is whole, have example tests.
 
 The ranges of the fields of `Standards` are checked at run time, and a value outside them panics.
