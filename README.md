@@ -80,14 +80,14 @@ For any calls in any order, including those that are refused (proved.stet):
 - If nothing was sampled or declared as sampled, each count and each sum of `:whole` values is exact, with zero error. Once a label has been recorded, that holds for it however other labels are sampled.
 - A total's `exact`, if it has one, is the true total of what was recorded, and includes no sampled event.
 - No count, sum, average or ratio takes a bundle as more than one draw.
-- An unsampled total has a draw for every bundle with its label. A sampled count has one for just those in which the label was sampled. A sampled sum has one for at least each of those whose `:whole` values don't cancel, if it has no `:real` ones. An average or a ratio has the draws of whichever total has fewer.
+- An unsampled total has a draw for every bundle with its label. A sampled count has one for just those in which the label was sampled. So does a sampled sum of `:whole` values that have no odds of their own, except where they add up to zero. An average or a ratio has the draws of whichever total has fewer.
 - An answer is marked as having too few draws if, and only if, its effective draws are under the minimum. Those are never more than its draws, and equal them if nothing in it was sampled.
 - An unsampled answer with enough draws is reliable, unless its range isn't finite.
 - Events are refused just when a value isn't finite, and a ratio just when it's over another label that wasn't declared in time. A refused call leaves the tally as it was.
 
 The proofs stop at floating-point arithmetic, so the rest is only tested:
 - **How many effective draws a sampled answer has, and so whether it's called reliable.** The proofs only put them between 1 and its draws. Tests check both sides of the minimum, on uneven odds and values, rare failures and extreme sizes.
-- Values, errors, ranges, draws, effective draws and warnings are compared with a plain textbook version, under three sets of standards. That includes the draws of a sum of fractions, and when a ratio is none.
+- Values, errors, ranges, draws, effective draws and warnings are compared with a plain textbook version, under three sets of standards. That includes the draws of other sums, and when a ratio is none.
 - That sums and their variances are unbiased is checked over every possible sample of a small population, and that 95% ranges hold the truth about that often, by simulation.
 - Overflow, the scale of each kind of odds, printing, and telling whether a `:real` is whole, have example tests.
 

@@ -83,6 +83,16 @@ test "a success rate rests on as few draws as its failure rate" {
   }
 }
 
+test "near the minimum, only the rarer of a rate and its complement is marked" {
+  var tally = Tally.new()
+  tally.declare_denominator("request")
+  add_many(edit tally, 175, outcome("succeeded"), one_in: 1000)
+  add_many(edit tally, 25, outcome("failed"), one_in: 1000)
+  expect found(tally.ratio(:count("failed"), :count("request"))).warnings() == [:too_few_draws]
+  expect tally.ratio(:count("succeeded"), :count("request")) is some(:reliable(rate))
+    and rate.effective_draws == 32
+}
+
 test "a few small failures are noticed beside successes of any size, either way up" {
   size = Int.pow(10, each(0..=8))
   var tally = Tally.new()
