@@ -1,6 +1,7 @@
 // Rounding mustn't build up until it changes an answer, its error or its warnings.
 
-import sampled { Odds, Tally }
+import random
+import sampled { Event, Odds, Tally }
 import ./helpers { add_many, event }
 
 test "many light draws after a few heavy ones don't give equal values a spread" {
@@ -18,4 +19,48 @@ test "many light draws don't hide that an average's error comes from one draw" {
   for _ in 0..1_000_000 { tally.add(event("time", now), Odds.fraction(9, 10)) }
   expect tally.average("time") is some(:unreliable(mean, [:too_few_draws]))
     and mean.effective_draws == 1
+}
+
+// Many separate draws of one value at the same odds.
+data Run { times: Int, value: Int, chance: F64 }
+
+// It has a few draws at long odds, or a great many at short ones.
+fn random_run(edit rng: random.Rng) -> Run {
+  value = rng.below(100)
+  if rng.chance(0.5) {
+    Run { times: 1 + rng.below(60), value, chance: F64.powi(0.1, 3 + rng.below(4)) }
+  } else {
+    Run { times: 1 + rng.below(20_000), value, chance: 0.5 + 0.49 * rng.float() }
+  }
+}
+
+// The textbook error of the mean. These values are small and it adds just one term for each run,
+// so it has next to no rounding of its own.
+fn error_of_mean(runs: [Run]) -> F64 {
+  count = runs.sum(run => F64(run.times) / run.chance)
+  mean = runs.sum(run => F64(run.times * run.value) / run.chance) / count
+  variance = runs.sum(
+    run => F64(run.times) * (1.0 - run.chance) * ((F64(run.value) - mean) / run.chance).powi(2)
+  )
+  variance.sqrt() / count
+}
+
+test "a mean's error is right after long runs of draws at any odds, and at any offset" (seed: u64) {
+  var rng = random.new(seed)
+  runs = List.filled_by(2 + rng.below(3), _ => random_run(edit rng))
+  offset = Int.pow(10, rng.below(13)) * (if rng.chance(0.5) { 1 } else { -1 })
+  var tally = Tally.new()
+  tally.declare_denominator("request")
+  for run in runs {
+    timed = Event { labels: ["request", "time"], value: :whole(offset + run.value) }
+    for _ in 0..run.times { tally.add(timed, Odds.probability(run.chance)) }
+  }
+
+  // It may be off by the last few bits of the mean, however many draws there are.
+  expected = error_of_mean(runs)
+  allowance = 1e-9 * expected + 4.0 * F64.epsilon() * F64(offset.abs() + 100)
+  for found in [tally.average("time"), tally.ratio(:sum("time"), :count("request"))] {
+    expect found is some(mean)
+      and mean.even_if_unreliable().standard_error.is_near(expected, allowance)
+  }
 }
