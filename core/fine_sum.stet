@@ -5,7 +5,7 @@ pub type FineSum { pub readonly rounded: F64, rounding: F64 }
 
 pub fn FineSum.of(term: F64) -> FineSum { FineSum { rounded: term, rounding: 0.0 } }
 
-// If no term is negative, each addition loses less than epsilon² of the sum.
+// Each addition loses about epsilon² of its larger side.
 pub fn FineSum.add(edit self, other: FineSum) {
   rough = @rounded + other.rounded
   rest = lost_in_adding(@rounded, other.rounded) + @rounding + other.rounding

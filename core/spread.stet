@@ -8,9 +8,10 @@
 import ./fine_sum { FineSum }
 
 pub type Spread {
-  // The weighted sums of x × x, x × y and y × y.
+  // The weighted sums of x × x, x × y and y × y. Any rounding that built up in these would tilt the
+  // slope, and be taken for spread.
   pub readonly xx: FineSum = FineSum.of(0.0),
-  xy: F64 = 0.0,
+  xy: FineSum = FineSum.of(0.0),
   pub readonly yy: FineSum = FineSum.of(0.0),
   // The weighted sum of (y - slope × x)².
   residual: F64 = 0.0,
@@ -24,7 +25,7 @@ pub fn Spread.of_draw(numerator: F64, denominator: F64, weight: F64) -> Spread {
   if xx.rounded == 0.0 {
     Spread { yy, residual: yy.rounded }
   } else {
-    Spread { xx, xy: weight * denominator * numerator, yy }
+    Spread { xx, xy: FineSum.of(weight * denominator * numerator), yy }
   }
 }
 
@@ -37,7 +38,7 @@ pub fn Spread.merge(edit self, other: Spread) {
   }
 
   @xx.add(other.xx)
-  @xy += other.xy
+  @xy.add(other.xy)
   @yy.add(other.yy)
   @residual += other.residual
 }
@@ -65,4 +66,4 @@ pub fn Spread.quadratic_around(self, center: F64) -> (F64, F64, F64) {
   (@xx.rounded, 2.0 * @xx.rounded * (center - @slope()), @around(center))
 }
 
-pub fn Spread.slope(self) -> F64 { @xy / @xx.rounded }
+pub fn Spread.slope(self) -> F64 { @xy.rounded / @xx.rounded }
