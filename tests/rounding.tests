@@ -64,3 +64,37 @@ test "a mean's error is right after long runs of draws at any odds, and at any o
       and mean.even_if_unreliable().standard_error.is_near(expected, allowance)
   }
 }
+
+// Records 40 certain spans of 100 ns, each as the time of its end less the time of its start.
+fn timed_spans() -> Tally {
+  start = 1_800_000_000_000_000_000
+  var tally = Tally.new()
+  add_many(edit tally, 40, event("busy", -start), one_in: 1)
+  add_many(edit tally, 40, event("busy", start + 100), one_in: 1)
+  tally
+}
+
+test "large whole numbers keep their last digits once their total isn't exact" {
+  var sampled_later = timed_spans(), with_fraction = timed_spans(), declared = timed_spans()
+  expect "{declared.sum("busy")}" == "exactly 4000"
+
+  add_many(edit sampled_later, 40, event("busy"), one_in: 2)
+  expect "{sampled_later.sum("busy")}" == "4080.0 (4062.5 to 4097.5)"
+
+  with_fraction.add(Event { labels: ["busy"], value: :real(0.5) }, Odds.certain())
+  expect "{with_fraction.sum("busy")}" == "4000.5"
+
+  declared.declare_sampled("busy")
+  expect declared.sum("busy").even_if_unreliable().value == 4000.0
+}
+
+test "rounding within a sampled bundle isn't mistaken for scaling" {
+  start = 1_800_000_000_000_000_000
+  var tally = Tally.new()
+  for _ in 0..40 {
+    tally.add_bundle([event("busy", -start), event("busy", start + 100)], Odds.fraction(99, 100))
+  }
+
+  tally.add(event("busy", -3000), Odds.certain())
+  expect tally.sum("busy") is :reliable(_)
+}
