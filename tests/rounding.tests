@@ -1,7 +1,7 @@
 // Rounding mustn't build up until it changes an answer, its error or its warnings.
 
 import random
-import sampled { Event, Odds, Tally }
+import sampled { Event, Odds, Standards, Tally }
 import ./helpers { add_many, event }
 
 test "many light draws after a few heavy ones don't give equal values a spread" {
@@ -97,4 +97,45 @@ test "rounding within a sampled bundle isn't mistaken for scaling" {
 
   tally.add(event("busy", -3000), Odds.certain())
   expect tally.sum("busy") is :reliable(_)
+}
+
+type OneIn = Int where 1 <= it <= 4
+type Large = Int where -(1 << 62) <= it <= 1 << 62
+
+// Three events, one of which may be a fraction or be thinned. `shift` is moved between the others.
+data Bundle { whole: i8, shift: Large, halves: i8, own_one_in: OneIn, one_in: OneIn }
+
+// Two certain events, before and after all of the bundles, have `outer_shift` moved between them.
+fn tally_of(bundles: [Bundle], outer_shift: Large) -> Tally {
+  var tally = Tally.new(Standards { min_draws: 2, max_heavy_share: 0.75 })
+  tally.add(event("a", 1 + outer_shift), Odds.certain())
+  for bundle in bundles {
+    between = Event {
+      labels: ["a"],
+      value: :real(F64(bundle.halves) / 2.0),
+      own_odds: Odds.one_in(bundle.own_one_in),
+    }
+
+    events = [event("a", bundle.whole + bundle.shift), between, event("a", -bundle.shift)]
+    tally.add_bundle(events, Odds.one_in(bundle.one_in))
+  }
+
+  tally.add(event("a", -outer_shift), Odds.certain())
+  tally
+}
+
+test "moving any whole amount between events that share their fate changes no answer" (
+  bundles: List<Bundle>,
+  outer_shift: Large,
+  is_declared: Bool,
+) {
+  var shifted = tally_of(bundles, outer_shift)
+  var plain = tally_of(bundles.map(bundle => Bundle { ..bundle, shift: 0 }), 0)
+  if is_declared {
+    shifted.declare_sampled("a")
+    plain.declare_sampled("a")
+  }
+
+  expect shifted.sum("a") == plain.sum("a")
+  expect shifted.average("a") == plain.average("a")
 }
