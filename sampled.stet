@@ -152,7 +152,7 @@ pub fn Tally.count(self, label: Str) -> Answer {
 
   // There can't have been fewer events than were recorded.
   low = if total.amount.is_sampled {
-    max(estimate.low, total.amount.recorded)
+    max(estimate.low, total.amount.recorded())
   } else {
     estimate.low
   }

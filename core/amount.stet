@@ -5,15 +5,13 @@
 // events, kept at the bundle's odds, and a label's total is the sum of its bundles.
 
 import ./event { Value }
-import ./fine_sum { lost_in_adding }
+import ./fine_sum { FineSum }
 import ./odds { Odds }
 
 pub type Amount {
-  // The total of the values as they were recorded, with no scaling.
-  pub readonly recorded: F64 = 0.0,
-  // The scaled-up total is `rounded` plus `rounding`, which is what the additions have lost.
-  rounded: F64 = 0.0,
-  rounding: F64 = 0.0,
+  // The total of the values as they were recorded, and the total once they're scaled up.
+  unscaled: FineSum = FineSum.of(0.0),
+  scaled_up: FineSum = FineSum.of(0.0),
   pub readonly variance: F64 = 0.0,
   // The total itself, for as long as every value is whole and was certain to be kept.
   pub readonly exact: i128? = 0,
@@ -27,13 +25,21 @@ pub type Amount {
 pub fn Amount.zero() -> Amount { Amount {} }
 
 pub fn Amount.of(value: Value) -> Amount {
-  number = value.to_float()
-  Amount { recorded: number, rounded: number, exact: value.to_int().map(whole => i128(whole)) }
+  number = match value {
+    :whole(whole) => FineSum.of_whole(whole)
+    :real(real) => FineSum.of(real)
+  }
+
+  Amount { unscaled: number, scaled_up: number, exact: value.to_int().map(whole => i128(whole)) }
 }
 
+pub fn Amount.recorded(self) -> F64 { @unscaled.rounded }
+
 pub fn Amount.scaled(self) -> F64 {
-  if @exact is some(whole) { F64(whole) } else { @rounded + @rounding }
+  if @exact is some(whole) { F64(whole) } else { @scaled_up.rounded }
 }
+
+pub fn Amount.added_by_scaling(self) -> F64 { @scaled_up.minus(@unscaled) }
 
 fn Amount.is_zero(self) -> Bool {
   if @exact is some(whole) { whole == 0 } else { @scaled() == 0.0 }
@@ -46,8 +52,8 @@ pub fn Amount.kept_at(self, odds: Odds) -> Amount {
   // total already holds the rest of it.
   total = @scaled()
   Amount {
-    recorded: @recorded,
-    rounded: odds.scale() * total,
+    unscaled: @unscaled,
+    scaled_up: FineSum.of(odds.scale() * total),
     variance: odds.scale() * @variance + odds.unit_variance() * total * total,
     exact: none,
     is_sampled: true,
@@ -59,9 +65,8 @@ pub fn Amount.as_sampled(self) -> Amount { Amount { ..self, exact: none, is_samp
 
 pub fn Amount.plus(self, other: Amount) -> Amount {
   Amount {
-    recorded: @recorded + other.recorded,
-    rounded: @rounded + other.rounded,
-    rounding: @rounding + other.rounding + lost_in_adding(@rounded, other.rounded),
+    unscaled: @unscaled.plus(other.unscaled),
+    scaled_up: @scaled_up.plus(other.scaled_up),
     variance: @variance + other.variance,
     // It would take 2^64 events to overflow this.
     exact: if @exact is some(ours) and other.exact is some(theirs) { ours + theirs } else { none },

@@ -1,7 +1,7 @@
 test "a sampled value is scaled by 1 / p, with a variance of (1 - p) / p² times its square" {
   amount = Amount.of(:whole(3)).kept_at(Odds.one_in(10))
   expect amount.scaled() == 30.0 and amount.variance == 810.0
-  expect amount.recorded == 3.0 and amount.exact is none
+  expect amount.recorded() == 3.0 and amount.exact is none
 }
 
 test "values that were kept together vary more than values that were kept apart" {

@@ -8,3 +8,11 @@ test "small terms survive among large ones" (terms: List<(u32, u8)>) {
 
   expect all.without(large_only) == terms.sum(term => F64(term.1))
 }
+
+test "it holds any Int exactly" (drawn: Int) {
+  for whole in [drawn, Int.min_value(), Int.max_value(), -(1 << 53) - 1] {
+    step = if whole < 0 { 1 } else { -1 }
+    expect FineSum.of_whole(whole).rounded == F64(whole)
+    expect FineSum.of_whole(whole + step).minus(FineSum.of_whole(whole)) == F64(step)
+  }
+}

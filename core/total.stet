@@ -28,9 +28,7 @@ pub fn Total.add_draw(edit self, draw: Amount) {
   @bundles += 1
   if draw.has_error { @uncertain_bundles += 1 }
   @squared_variances += draw.variance * draw.variance
-
-  // In a draw that was certain, these two can differ only by rounding.
-  if draw.is_sampled { @heaviest.offer((draw.scaled() - draw.recorded).abs()) }
+  if draw.is_sampled { @heaviest.offer(draw.added_by_scaling().abs()) }
 }
 
 // The same total, for a label that may have had events dropped.
