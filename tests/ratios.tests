@@ -172,3 +172,18 @@ test "a denominator that's declared after other labels' events gives the same ra
 
   expect per_request(late, "query") == per_request(early, "query")
 }
+
+test "a ratio over a sum that has only just outgrown a float isn't a reliable zero" {
+  var tally = over_requests()
+  add_many(edit tally, 30, Event { labels: ["query"], value: :real(1e306) }, one_in: 1)
+  add_many(edit tally, 30, event("request", 0), one_in: 1)
+
+  // Neither of the last two is enough to move the largest float, but together they are.
+  nudge = F64.ldexp(1.5, 969)
+  for size in [F64.max_value(), nudge, nudge] {
+    tally.add(Event { labels: ["request"], value: :real(size) }, Odds.certain())
+  }
+
+  expect tally.sum("request").warnings() == [:overflow]
+  expect tally.ratio(:sum("query"), :sum("request")) is some(:unreliable(_, [:overflow]))
+}
