@@ -16,6 +16,10 @@ pub fn divide(
   standards: Standards,
 ) -> Answer? {
   claim (result is none) == (denominator.amount.scaled() == 0.0)
+  claim if result is some(:reliable(_)) {
+    numerator.amount.scaled().is_finite() and denominator.amount.scaled().is_finite()
+  }
+
   claim if result is some(answer) {
     answer.even_if_unreliable().draws == min(numerator.draws(), denominator.draws())
       and is_fairly_judged(
