@@ -37,6 +37,8 @@ pub fn estimate_around(
   effective_draws: Int,
   standards: Standards,
 ) -> Estimate {
+  claim if result.low.is_finite() { value.is_finite() }
+
   margin = z_score(standards.confidence) * standard_error
   Estimate {
     value,

@@ -33,7 +33,10 @@ pub fn divide(
   below = denominator.estimate(standards)
   if below.value == 0.0 { return none }
 
-  value = above.value / below.value
+  // Dividing by a total that has overflowed would give a zero that looked sound.
+  value = if below.value.is_finite() { above.value / below.value } else { F64.nan() }
+  prove if value.is_finite() { above.value.is_finite() and below.value.is_finite() }
+
   is_sampled = numerator.amount.is_sampled or denominator.amount.is_sampled
   variance = variance_at(value)
   standard_error = if is_sampled { variance.total.sqrt() / below.value.abs() } else { 0.0 }

@@ -35,6 +35,7 @@ pub fn Total.add_draw(edit self, draw: Amount) {
 pub fn Total.as_sampled(self) -> Total { Total { ..self, amount: @amount.as_sampled() } }
 
 pub fn Total.estimate(self, standards: Standards) -> Estimate {
+  claim identical(result.value, @amount.scaled())
   claim result.draws == @draws()
   claim min(1, result.draws) <= result.effective_draws <= result.draws
 
