@@ -27,3 +27,7 @@ test "an answer prints the digits that its error supports, and its warnings" {
   expect "{answer(0.0123456, 0.001)}" == "0.0123 (0.0104 to 0.0143)"
   expect "{answer(2.5, 0.0, draws: 2)}" == "2.5 [unreliable: too few draws]"
 }
+
+test "a tiny estimate doesn't print as zero" {
+  expect "{answer(1.5e-120, 3.5e-122)}".starts_with("1.5e-120 (1.431")
+}
