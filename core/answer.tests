@@ -31,3 +31,13 @@ test "an answer prints the digits that its error supports, and its warnings" {
 test "a tiny estimate doesn't print as zero" {
   expect "{answer(1.5e-120, 3.5e-122)}".starts_with("1.5e-120 (1.431")
 }
+
+test "a printed estimate reads back to two digits of its error, at any size" {
+  error = 3.7 * F64.powi(10.0, each(-300..=300))
+  estimate = answer(each(123.456, -0.789) * error, error).even_if_unreliable()
+  printed = "{estimate}".words().filter_map(word => word.trim_chars(ascii_set("()")).to_float())
+  expect printed.size == 3
+  for at, number in [estimate.value, estimate.low, estimate.high] {
+    expect printed[at].is_near(number, 0.05 * error)
+  }
+}
