@@ -90,8 +90,9 @@ pub Estimate is Shown {
     if @exact is some(whole) { return "exactly {whole}" }
     if not (0.0 < @standard_error < F64.infinity()) { return "{@value}" }
 
-    // Digits past the error's first two would be noise, and `to_fixed` goes up to 100 places.
-    places = (1.0 - @standard_error.log10().floor()).to_int_clamped(0, 100)
+    // Digits past the error's first two would be noise, but `to_fixed` only goes up to 100 places.
+    needed = max(1.0 - @standard_error.log10().floor(), 0.0)
+    places = needed.to_int(0, 100) else return "{@value} ({@low} to {@high})"
     "{@value.to_fixed(places)} ({@low.to_fixed(places)} to {@high.to_fixed(places)})"
   }
 }
