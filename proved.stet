@@ -33,7 +33,9 @@ pub fn total_after(history: History, quantity: Quantity) -> Answer {
   claim if result.even_if_unreliable().exact is some(whole) {
     whole == true_total(calls, label, measure)
       and result.even_if_unreliable().standard_error == 0.0
-      and identical(result.even_if_unreliable().low, result.even_if_unreliable().high)
+      and identical(result.even_if_unreliable().value, F64(whole))
+      and identical(result.even_if_unreliable().low, F64(whole))
+      and identical(result.even_if_unreliable().high, F64(whole))
       and is_all_certain_and_whole(calls, label, measure)
       and not is_declared_sampled(calls, label)
       and (draws > 0 or is_unsampled(calls))
