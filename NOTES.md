@@ -1,6 +1,22 @@
 # Notes
 
 ## Open questions
+- **Should a label have to be declared as always kept before it's called exact?** The tally can't
+  see a dropped event, so it takes a label as unsampled if all of its recorded events were certain,
+  unless the caller declared it as sampled. (One with no events is unsampled only if the whole tally
+  is.) So a route with 40 failures, all kept, and 500 other requests at 1 in 1000, is a reliable
+  "exactly 40" six times in ten. The reverse default is safer, but then failures wouldn't be exact
+  without a declaration, though none of them was sampled away.
+- **Should `declare_sampled` take the label's longest odds?** Without them it can't help if the
+  label's other events were sampled too. With 200 failures at 1 in 2 in that route, the count is a
+  reliable 200 or so, and not 700, six times in ten. Likewise a success rate of 0.995 is a reliable
+  0.999995 if one failure was certain and the sampled ones were all dropped.
+- **Are bundles sampled within bundles needed?** They have no call of their own. Passed at their
+  combined odds, 1,000 pairs of a success and a failure, each kept at 9 in 10, give a reliable rate
+  whose 95% range holds the truth 43% of the time.
+- **Should more of the normal approximation's weak spots be marked?** If a denominator's true total
+  is 1.2 standard errors from zero, a quarter of its ratios are reliable, and two in three of those
+  miss the truth. And for 170 events at 999 in 1000, a count's 95% range holds it 84% of the time.
 - **Is it too strict to ask for 30 effective draws?** The spec says that too few draws are "always"
   marked, so 29 heavy draws can't be topped up with ones that add almost no error. The price is that
   some sound answers on skewed data are marked too. An average of 1,000 lognormal values (σ = 1) is
@@ -11,9 +27,6 @@
 - **How few is too few, and what dominates?** The spec gives no numbers. The defaults are fewer than
   30 draws, and five draws whose scaling supplies over a quarter of an answer. A caller can change
   the 30 and the quarter.
-- **How does the package know that nothing was sampled away?** It can't see a dropped event. A label
-  is taken as unsampled if all of its recorded events were certain, unless the caller declared it as
-  sampled. A label with no events is taken as unsampled only if the whole tally is.
 
 ## Rules that must always hold
 1. If nothing was sampled away, my whole-number totals are exact, however large, and their error is
@@ -35,9 +48,11 @@
 - A `:real` value counts as a whole number if it has no fraction and fits in an Int.
 - A ratio over an undeclared denominator is refused even if nothing was sampled, so that the mistake
   shows before sampling is turned on.
-- A rate and its complement have the same error, but near the minimum only the rarer may be marked,
-  since its numerator has too few draws. That happens with 25 failures in 200.
+- A rate and its complement have the same error, but only the rarer may be marked, since its
+  numerator has too few draws. That happens with 25 failures in 200, or with under 30 failures that
+  were all kept.
 - If floats can't show how an error is shared, the answer is marked as having too few draws. That
   takes sampled values above about 1e75 or below 1e-75, or a ratio whose error comes from draws that
   have just one of its labels and are millions of times smaller than the rest.
-- A printed estimate has enough decimal places to show two digits of its error.
+- A printed estimate has enough decimal places to show two digits of its error. If that would take
+  over 100, it's printed with an exponent.

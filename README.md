@@ -8,7 +8,7 @@ import you/sampled { Event, Odds, Tally }
 
 fn main() {
   var tally = Tally.new()
-  tally.declare_sampled("request")
+  for label in ["request", "query"] { tally.declare_sampled(label) }
   tally.declare_denominator("request")
 
   // An ordinary trace gets through two samplers, and is kept or dropped as a whole.
@@ -46,10 +46,12 @@ demo/main.stet samples a made-up day of traffic, and prints the estimates beside
 | `odds.then(next)` | Gives the odds of getting through both stages. |
 | `tally.add(event, odds)` | Records an event that was kept by itself. |
 | `tally.add_bundle(events, odds)` | Records events that one decision kept together, as one draw. Like `add`, it fails if a value isn't finite. |
-| `tally.declare_sampled(label)` | Says that some of a label's events are sampled. **Without it, a spell in which all of those were dropped looks like an exact total of the rest.** |
+| `tally.declare_sampled(label)` | Says that some of a label's events are sampled. **Without it, a spell in which all of those were dropped looks like an exact total of the rest.** Declare every such label, such as each route. |
 | `tally.declare_denominator(label)` | Lets other labels be divided by this one. Call it before the label's first event. |
 
-An event has any number of `labels`, and a `value` that's `:whole(n)` or `:real(x)`, or 0 if it's left out. If events are also thinned one by one within a bundle, give each its `own_odds` for that stage alone. If smaller bundles are sampled within a larger one, pass the larger one at the combined odds. Its totals are then right, and their errors tend to be too wide.
+An event has any number of `labels`, and a `value` that's `:whole(n)` or `:real(x)`, or 0 if it's left out. If events are also thinned one by one within a bundle, give each its `own_odds` for that stage alone.
+
+Bundles that are sampled within a sampled bundle aren't supported. If all of the larger one's events are in smaller ones with the same odds, you can pass it at the combined odds, and the estimates will be right. **But use only the ranges of counts, and of sums with no negative values,** which will be too wide. Other ranges can be far too narrow, with no warning.
 
 ## Asking
 `count(label)`, `sum(label)`, `average(label)` and `ratio(numerator, denominator)` give an answer, except that the last two give none if they would divide by zero. A ratio's sides are each `:count(label)` or `:sum(label)`. `labels()` lists the labels.
@@ -61,7 +63,7 @@ An answer is `:reliable(estimate)` or `:unreliable(estimate, warnings)`, and `ev
 | `:too_few_draws` | It has fewer than 30 effective draws, even if it's exact. |
 | `:dominated` | Scaling up the five heaviest draws moved the total by more than a quarter of its size. |
 | `:denominator_near_zero` | The range of a ratio's denominator includes zero. |
-| `:no_spread` | Every sampled draw gave the same ratio, so the sample can't show the error. |
+| `:no_spread` | Every sampled draw gave the answer's own ratio, or so nearly that the error is under a trillionth of it. Such a sample can't show the error. |
 | `:overflow` | The estimate or its variance is too large for a float. |
 
 If anything in a total was sampled, its draws are only the bundles that add to its error. Its effective draws say how many equal draws those are worth. So 5,000 events kept at 99 in 100 and one kept at 1 in 1000 are 5,001 draws, but 1 effective draw. Uneven values also take more draws: an average needs about 100 if they're bell-shaped, 300 if they're exponential, and thousands if they have a long tail.
@@ -71,14 +73,19 @@ An average or a ratio has too few draws, or is dominated, if either of its total
 To change the defaults, write `Tally.new(Standards { confidence: 0.99, min_draws: 100, max_heavy_share: 0.1 })`.
 
 ## Method and cost
-Totals use the Horvitz–Thompson estimator, which assumes that each decision to keep something was independent of the others. Ranges use the normal approximation, at 95% by default, and a ratio's error is first-order. Effective draws are (Σv)² / Σv², where v is the variance that each draw adds (Welch–Satterthwaite). No sample can show a rare, huge value that it missed, so ranges are too narrow for such data unless those values are always kept.
+Totals use the Horvitz–Thompson estimator, which assumes that each decision to keep something was independent of the others. Ranges use the normal approximation, at 95% by default, and a ratio's error is first-order. Effective draws are (Σv)² / Σv², where v is the variance that each draw adds (Welch–Satterthwaite).
+
+In these cases a range holds the truth less often than it should, even if the answer is called reliable:
+- **The sample missed a whole kind of event,** such as a rare, huge value, or all of a label's events that had long odds. `declare_sampled` only catches that if the label's other events were certain.
+- A ratio's denominator is a sum of gains and losses, and is within a few standard errors of zero.
+- The odds are so near to certain that less than one event is likely to have been dropped.
 
 A tally keeps no events. It takes under 1 KB for each label, and about 600 bytes more for each denominator that the label is sampled with. In bench/main.stet, one core records over 2 million events a second.
 
 ## What's proved
-For any calls in any order, including those that are refused (proved.stet):
+For any calls in any order, including those that are refused (proved.stet). Here "sampled" goes by the odds that the tally was given, since it can't see what was dropped.
 - If nothing was sampled or declared as sampled, each count and each sum of `:whole` values is exact, with zero error. Once a label has been recorded, that holds for it however other labels are sampled.
-- A total's `exact`, if it has one, is the true total of what was recorded, and includes no sampled event.
+- A total's `exact`, if it has one, is the true total of what was recorded, and includes no sampled event. Its `value`, `low` and `high` are the nearest float to that.
 - No count, sum, average or ratio takes a bundle as more than one draw.
 - An unsampled total has a draw for every bundle with its label. A sampled count has one for just those in which the label was sampled. So does a sampled sum of `:whole` values that have no odds of their own, except where they add up to zero. An average or a ratio has the draws of whichever total has fewer.
 - An answer is marked as having too few draws if, and only if, its effective draws are under the minimum. Those are never more than its draws, and equal them if nothing in it was sampled.
@@ -89,6 +96,7 @@ The proofs stop at floating-point arithmetic, so the rest is only tested:
 - **How many effective draws a sampled answer has, and so whether it's called reliable.** The proofs only put them between 1 and its draws. Tests check both sides of the minimum, on uneven odds and values, rare failures and extreme sizes.
 - Values, errors, ranges, draws, effective draws and warnings are compared with a plain textbook version, under three sets of standards. That includes the draws of other sums, and when a ratio is none.
 - That sums and their variances are unbiased is checked over every possible sample of a small population, and that 95% ranges hold the truth about that often, by simulation.
-- Overflow, the scale of each kind of odds, printing, and telling whether a `:real` is whole, have example tests.
+- That rounding doesn't build up is checked on long runs of draws at uneven odds, and on large whole numbers that cancel.
+- Overflow, the scale of each kind of odds, whether a `probability` is certain, printing, and telling whether a `:real` is whole, have example tests.
 
 The ranges of the fields of `Standards` are checked at run time, and a value outside them panics.
