@@ -60,7 +60,7 @@ An answer is `:reliable(estimate)` or `:unreliable(estimate, warnings)`, and `ev
 
 | Warning | When |
 |-|-|
-| `:too_few_draws` | It has fewer than 30 effective draws, even if it's exact. |
+| `:too_few_draws` | It has fewer than 30 draws, or fewer than 30 effective draws, even if it's exact. |
 | `:dominated` | Scaling up the five heaviest draws moved the total by more than a quarter of its size. |
 | `:denominator_near_zero` | The range of a ratio's denominator includes zero. |
 | `:no_spread` | Every sampled draw gave the answer's own ratio, or so nearly that the error is under a trillionth of it. Such a sample can't show the error. |
@@ -71,6 +71,8 @@ If anything in a total was sampled, its draws are only the bundles that add to i
 An average or a ratio has too few draws, or is dominated, if either of its totals is. It also has too few if its own error comes from too few, as the rate of 199 successes in 200 does.
 
 To change the defaults, write `Tally.new(Standards { confidence: 0.99, min_draws: 100, max_heavy_share: 0.1 })`.
+
+The minimum for effective draws is `min_draws` too, unless you give `min_effective_draws`. Each has to be at least 2. `Standards { min_effective_draws: 10 }` marks fewer averages of skewed values, such as latencies, and still asks for 30 draws. **But lowering it lets a reliable answer's error rest on only that many.** Such a range is often too narrow, most of all when the sample missed a long tail, so it holds the truth less often than it should.
 
 ## Method and cost
 Totals use the Horvitz–Thompson estimator, which assumes that each decision to keep something was independent of the others. Ranges use the normal approximation, at 95% by default, and a ratio's error is first-order. Effective draws are (Σv)² / Σv², where v is the variance that each draw adds (Welch–Satterthwaite).
@@ -88,13 +90,13 @@ For any calls in any order, including those that are refused (proved.stet). Here
 - A total's `exact`, if it has one, is the true total of what was recorded, and includes no sampled event. Its `value`, `low` and `high` are the nearest float to that.
 - No count, sum, average or ratio takes a bundle as more than one draw.
 - An unsampled total has a draw for every bundle with its label. A sampled count has one for just those in which the label was sampled. So does a sampled sum of `:whole` values that have no odds of their own, except where they add up to zero. An average or a ratio has the draws of whichever total has fewer.
-- An answer is marked as having too few draws if, and only if, its effective draws are under the minimum. Those are never more than its draws, and equal them if nothing in it was sampled.
+- An answer is marked as having too few draws if, and only if, its draws or its effective draws are under their minimum. Its effective draws are never more than its draws, and equal them if nothing in it was sampled.
 - An unsampled answer with enough draws is reliable, unless its range isn't finite.
 - Events are refused just when a value isn't finite, and a ratio just when it's over another label that wasn't declared in time. A refused call leaves the tally as it was.
 
 The proofs stop at floating-point arithmetic, so the rest is only tested:
 - **How many effective draws a sampled answer has, and so whether it's called reliable.** The proofs only put them between 1 and its draws. Tests check both sides of the minimum, on uneven odds and values, rare failures and extreme sizes.
-- Values, errors, ranges, draws, effective draws and warnings are compared with a plain textbook version, under three sets of standards. That includes the draws of other sums, and when a ratio is none.
+- Values, errors, ranges, draws, effective draws and warnings are compared with a plain textbook version, under five sets of standards. That includes the draws of other sums, and when a ratio is none.
 - That sums and their variances are unbiased is checked over every possible sample of a small population, and that 95% ranges hold the truth about that often, by simulation.
 - That rounding doesn't build up is checked on long runs of draws at uneven odds, and on large whole numbers that cancel.
 - Overflow, the scale of each kind of odds, whether a `probability` is certain, printing, and telling whether a `:real` is whole, have example tests.

@@ -1,6 +1,6 @@
 // An estimate, and whether it can be relied on.
 
-import ./standards { Standards, z_score }
+import ./standards { Standards, effective_minimum, z_score }
 
 pub data Estimate {
   value: F64,
@@ -57,16 +57,19 @@ pub fn judge(estimate: Estimate, doubts: [Warning], standards: Standards) -> Ans
   claim identical(result.even_if_unreliable(), estimate)
   claim if estimate.draws < standards.min_draws { result.warnings().has(:too_few_draws) }
   claim result.warnings().has(:too_few_draws)
-    == (estimate.effective_draws < standards.min_draws or doubts.has(:too_few_draws))
+    == (not has_enough_draws(estimate, standards) or doubts.has(:too_few_draws))
   claim every doubt in doubts { result.warnings().has(doubt) }
   claim (result is :reliable(_))
-    == (estimate.effective_draws >= standards.min_draws
+    == (has_enough_draws(estimate, standards)
       and doubts.is_empty()
       and estimate.low.is_finite()
       and estimate.high.is_finite())
 
+  has_too_few =
+    estimate.draws < standards.min_draws or estimate.effective_draws < effective_minimum(standards)
+
   var warnings = List<Warning>()
-  if estimate.effective_draws < standards.min_draws { warnings.push(:too_few_draws) }
+  if has_too_few { warnings.push(:too_few_draws) }
   warnings.extend(doubts)
   if not (estimate.low.is_finite() and estimate.high.is_finite()) { warnings.push(:overflow) }
   if warnings.is_empty() { :reliable(estimate) } else { :unreliable(estimate, warnings) }
@@ -109,11 +112,16 @@ pub Answer is Shown {
   }
 }
 
+spec fn has_enough_draws(estimate: Estimate, standards: Standards) -> Bool {
+  estimate.draws >= standards.min_draws
+    and estimate.effective_draws >= (standards.min_effective_draws else standards.min_draws)
+}
+
 // Whether an answer is marked as having too few draws just when it should be, and has no other
 // warning that it doesn't deserve if nothing in it was sampled.
 pub spec fn is_fairly_judged(answer: Answer, is_sampled: Bool, standards: Standards) -> Bool {
   estimate = answer.even_if_unreliable()
-  has_enough = estimate.effective_draws >= standards.min_draws
+  has_enough = has_enough_draws(estimate, standards)
   fits = estimate.low.is_finite() and estimate.high.is_finite()
 
   min(1, estimate.draws) <= estimate.effective_draws <= estimate.draws

@@ -13,6 +13,12 @@ pub data Standards {
   min_draws: MinDraws = 30,
   // The most of a total that may come from scaling up its five heaviest draws.
   max_heavy_share: HeavyShare = 0.25,
+  // The fewest effective draws that an answer may have. If it's none, that's `min_draws` too.
+  min_effective_draws: MinDraws? = none,
+}
+
+pub fn effective_minimum(standards: Standards) -> MinDraws {
+  standards.min_effective_draws else standards.min_draws
 }
 
 // How many standard errors a range reaches to each side, which is 1.96 for 95%.

@@ -1,6 +1,6 @@
 // An answer has too few draws if only a few of them make its error, however many it has.
 
-import sampled { Answer, Event, Odds, Tally }
+import sampled { Answer, Event, Odds, Standards, Tally }
 import ./helpers { add_many, event }
 
 fn effective_draws(answer: Answer) -> Int { answer.even_if_unreliable().effective_draws }
@@ -144,4 +144,43 @@ test "a heavy draw isn't forgotten because it came first with a tiny denominator
   tally.add(tiny, Odds.one_in(10))
   add_many(edit tally, 1000, event("job"), one_in: 10)
   expect found(tally.ratio(:count("job"), :sum("job"))).warnings() == [:too_few_draws]
+}
+
+fn average_of_1_to_40(standards: Standards) -> Answer {
+  var tally = Tally.new(standards)
+  for ms in 1..=40 { tally.add(event("latency", ms), Odds.one_in(1000)) }
+  found(tally.average("latency"))
+}
+
+test "effective draws have their own minimum, which is min_draws unless it's given" {
+  mean = average_of_1_to_40(Standards {})
+  expect "{mean}" == "20.5 (16.9 to 24.1) [unreliable: too few draws]"
+  expect mean.even_if_unreliable().draws == 40 and effective_draws(mean) == 22
+  expect average_of_1_to_40(Standards { min_effective_draws: 22 }) is :reliable(_)
+  expect average_of_1_to_40(Standards { min_effective_draws: 23 }).warnings() == [:too_few_draws]
+  expect average_of_1_to_40(Standards { min_draws: 20 }) is :reliable(_)
+}
+
+test "a low effective minimum doesn't excuse too few draws, or an error that rests on one" {
+  var tally = Tally.new(Standards { min_effective_draws: 5 })
+  tally.declare_denominator("request")
+  add_many(edit tally, 29, event("rare"), one_in: 1000)
+  expect tally.count("rare").warnings() == [:too_few_draws]
+
+  add_many(edit tally, 199, outcome("succeeded"), one_in: 1000)
+  tally.add(outcome("failed"), Odds.one_in(1000))
+  expect found(tally.ratio(:count("succeeded"), :count("request"))).warnings() == [:too_few_draws]
+
+  for _ in 0..5000 { tally.add(event("uneven"), Odds.fraction(99, 100)) }
+  tally.add(event("uneven"), Odds.one_in(1000))
+  expect tally.count("uneven").warnings() == [:too_few_draws]
+}
+
+test "an exact total has to reach both minimums" {
+  (min_draws, effective) = each((40, 2), (2, 40))
+  var tally = Tally.new(Standards { min_draws, min_effective_draws: effective })
+  add_many(edit tally, 39, event("failed"), one_in: 1)
+  expect "{tally.count("failed")}" == "exactly 39 [unreliable: too few draws]"
+  tally.add(event("failed"), Odds.certain())
+  expect "{tally.count("failed")}" == "exactly 40"
 }

@@ -12,10 +12,18 @@ data Bundle { rows: List<Row>, one_in: OneIn }
 data Question { label: Label, is_sum: Bool }
 
 // The minimums are low, so that short lists of bundles fall on both sides of them.
-table Caller | confidence: F64 | z: F64         | min_draws: Int | max_heavy_share: F64 {
-  lax        | 0.5             | 0.674489750196 | 2              | 1.0
-  usual      | 0.95            | 1.959963984540 | 3              | 0.75
-  strict     | 0.99            | 2.575829303549 | 5              | 0.5
+table Caller | confidence: F64 | z: F64         | min_draws: Int | effective: Int? | max_heavy_share: F64 {
+  lax        | 0.5             | 0.674489750196 | 2              | none            | 1.0
+  usual      | 0.95            | 1.959963984540 | 3              | none            | 0.75
+  strict     | 0.99            | 2.575829303549 | 5              | none            | 0.5
+  lowered    | 0.95            | 1.959963984540 | 6              | 2               | 0.75
+  raised     | 0.95            | 1.959963984540 | 2              | 4               | 0.75
+}
+
+fn Caller.min_effective_draws(self) -> Int { @effective else @min_draws }
+
+fn Caller.finds_too_few(self, draws: Int, effective_draws: Int) -> Bool {
+  draws < @min_draws or effective_draws < @min_effective_draws()
 }
 
 fn tally_of(bundles: [Bundle], caller: Caller = :usual) -> Tally {
@@ -23,6 +31,7 @@ fn tally_of(bundles: [Bundle], caller: Caller = :usual) -> Tally {
     confidence: caller.confidence,
     min_draws: caller.min_draws,
     max_heavy_share: caller.max_heavy_share,
+    min_effective_draws: caller.effective,
   })
 
   for label in Label.all { tally.declare_denominator(label.name) }
@@ -144,7 +153,8 @@ fn expect_total_matches(bundles: [Bundle], question: Question, caller: Caller) {
 
   (draws, effective_draws) = model_draw_counts(bundles, question)
   expect estimate.draws == draws and estimate.effective_draws == effective_draws
-  expect answer.warnings().has(:too_few_draws) == (effective_draws < caller.min_draws)
+  expect answer.warnings().has(:too_few_draws)
+    == caller.finds_too_few(estimate.draws, effective_draws)
 }
 
 fn expect_ratio_matches(bundles: [Bundle], above: Question, below: Question, caller: Caller) {
@@ -183,7 +193,7 @@ fn expect_ratio_matches(bundles: [Bundle], above: Question, below: Question, cal
 
   expect estimate.draws == min(draws_above, draws_below)
   expect estimate.effective_draws == effective_draws
-  expect warnings.has(:too_few_draws) == (effective_draws < caller.min_draws)
+  expect warnings.has(:too_few_draws) == caller.finds_too_few(estimate.draws, effective_draws)
 }
 
 test "counts and sums match the model" (bundles: List<Bundle>, question: Question, caller: Caller) {
@@ -216,7 +226,7 @@ test "every question matches the model on bundles that are alike" {
   var rng = random.new(u64(seed))
   bundles =
     List.filled_by(4 + 2 * seed, _ => similar_bundle(edit rng, if seed % 2 == 0 { 5 } else { -12 }))
-  caller = Caller.all[seed % 3]
+  caller = each(Caller.all)
   questions = Label.all.flat_map(label => [false, true].map(is_sum => Question { label, is_sum }))
   for above in questions {
     expect_total_matches(bundles, above, caller)
