@@ -10,6 +10,7 @@ pub module
 import ./core/answer { is_fairly_judged, judge }
 import ./core/bundle { is_sampled, subtotals_by_label }
 import ./core/event as event_types
+import ./core/longest_odds { LongestOdds }
 import ./core/meaning {
   has_label, is_whole_and_unthinned, may_add_error, must_add_error, samples_label, whole_total,
 }
@@ -40,6 +41,7 @@ pub type Tally {
   pub readonly standards: Standards,
   by_label: Map<Text, LabelTotals> = Map(),
   pairs: Pairs = Pairs.new(),
+  longest_odds: LongestOdds = LongestOdds.new(),
   pub readonly declared_sampled: Set<Text> = Set(),
   pub readonly has_seen_sampling: Bool = false,
 }
@@ -80,6 +82,17 @@ fn Tally.is_too_late_to_declare(self, label: Str) -> Bool {
 // Says that some of this label's events are sampled. Without it, a quiet spell in which all of
 // those were dropped would look like an exact total of the ones that are always kept.
 pub fn Tally.declare_sampled(edit self, label: Str) { @declared_sampled.add(label) }
+
+// Gives the longest odds at which this label's events are kept, over all stages. Certain odds say
+// that it's always kept. This can come at any time. If it's repeated, the longer odds stand.
+pub fn Tally.declare_longest_odds(edit self, label: Str, odds: Odds) {
+  @longest_odds.declare(label, odds)
+}
+
+// The same, for every label that has no longest odds of its own, including those not yet seen.
+pub fn Tally.declare_default_longest_odds(edit self, odds: Odds) {
+  @longest_odds.declare_default(odds)
+}
 
 // Records an event that was kept by itself.
 pub fn Tally.add(edit self, take event: Event, odds: Odds) fails NotFinite {

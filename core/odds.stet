@@ -59,6 +59,11 @@ fn odds_against(dropped_per_kept: F64) -> Odds fails BadOdds {
 
 pub fn Odds.is_certain(self) -> Bool { @dropped_per_kept == 0.0 }
 
+// Returns whichever odds keep fewer events.
+pub fn longer(first: Odds, second: Odds) -> Odds {
+  if second.dropped_per_kept > first.dropped_per_kept { second } else { first }
+}
+
 // How many events each kept one stands for, which is 1 / p for a chance of p.
 pub fn Odds.scale(self) -> F64 { @dropped_per_kept + 1.0 }
 
