@@ -10,6 +10,8 @@ import ./sampled { Answer, Event, Measure, Odds, Quantity, Standards, Tally }
 pub type Call =
   | declare_denominator(Text)
   | declare_sampled(Text)
+  | declare_longest_odds(Text, Odds)
+  | declare_default_longest_odds(Odds)
   | add(Event, Odds)
   | add_bundle(List<Event>, Odds)
 
@@ -25,7 +27,8 @@ pub fn total_after(history: History, quantity: Quantity) -> Answer {
   // If nothing of a label's was sampled away, its whole-number totals are exact and have no error.
   claim if is_all_certain_and_whole(calls, label, measure)
       and not is_declared_sampled(calls, label)
-      and (draws > 0 or is_unsampled(calls)) {
+      and not has_uncertain_odds(calls, label)
+      and (draws > 0 or is_unsampled(calls) or has_odds(calls, label)) {
     result.even_if_unreliable().exact is not none
   }
 
@@ -38,7 +41,8 @@ pub fn total_after(history: History, quantity: Quantity) -> Answer {
       and identical(result.even_if_unreliable().high, F64(whole))
       and is_all_certain_and_whole(calls, label, measure)
       and not is_declared_sampled(calls, label)
-      and (draws > 0 or is_unsampled(calls))
+      and not has_uncertain_odds(calls, label)
+      and (draws > 0 or is_unsampled(calls) or has_odds(calls, label))
   }
 
   claim is_judged(result, history, quantity, quantity)
@@ -97,6 +101,8 @@ fn make(call: Call, edit tally: Tally) {
   match call {
     :declare_denominator(declared) => tally.declare_denominator(declared) catch _ {}
     :declare_sampled(declared) => tally.declare_sampled(declared)
+    :declare_longest_odds(declared, odds) => tally.declare_longest_odds(declared, odds)
+    :declare_default_longest_odds(odds) => tally.declare_default_longest_odds(odds)
     :add(event, odds) => tally.add(event, odds) catch _ {}
     :add_bundle(events, odds) => tally.add_bundle(events, odds) catch _ {}
   }
@@ -113,10 +119,24 @@ spec fn has_followed(
     and after.has_seen_sampling == (before.has_seen_sampling or not call.is_unsampled())
     and after.declared_sampled.has(label)
       == (before.declared_sampled.has(label) or call.declares_sampled(label))
+    and has_joined(
+      before.odds_declared_for(label),
+      after.odds_declared_for(label),
+      call.odds_declared_for(label),
+    )
+    and has_joined(before.default_odds(), after.default_odds(), call.default_odds())
     and after.is_denominator(label)
       == (before.is_denominator(label)
         or (call.declares_denominator(label) and not before.has_recorded(label)))
 }
+
+// Whether odds stand once any have been declared, and stay uncertain once any of those were.
+spec fn has_joined(before: Odds?, after: Odds?, declared: Odds?) -> Bool {
+  (after is not none) == (before is not none or declared is not none)
+    and is_uncertain(after) == (is_uncertain(before) or is_uncertain(declared))
+}
+
+spec fn is_uncertain(declared: Odds?) -> Bool { declared is some(odds) and not odds.is_certain() }
 
 spec fn holds(tally: Tally, calls: [Call], label: Str, measure: Measure) -> Bool {
   exact = tally.exact_total(label, measure)
@@ -128,8 +148,16 @@ spec fn holds(tally: Tally, calls: [Call], label: Str, measure: Measure) -> Bool
     and tally.is_denominator(label) == is_declared_in_time(calls, label)
     and tally.has_seen_sampling == not is_unsampled(calls)
     and tally.declared_sampled.has(label) == is_declared_sampled(calls, label)
+    and holds_odds(tally, calls, label)
     and (exact is not none) == is_all_certain_and_whole(calls, label, measure)
     and if exact is some(whole) { whole == true_total(calls, label, measure) }
+}
+
+spec fn holds_odds(tally: Tally, calls: [Call], label: Str) -> Bool {
+  (tally.odds_declared_for(label) is not none) == has_own_odds(calls, label)
+    and is_uncertain(tally.odds_declared_for(label)) == has_own_uncertain_odds(calls, label)
+    and (tally.default_odds() is not none) == has_default_odds(calls)
+    and is_uncertain(tally.default_odds()) == has_uncertain_default_odds(calls)
 }
 
 spec fn has_right_draws(tally: Tally, calls: [Call], quantity: Quantity) -> Bool {
@@ -179,7 +207,8 @@ spec fn has_sampled_event(calls: [Call], label: Str) -> Bool {
 spec fn counts_as_sampled(calls: [Call], label: Str) -> Bool {
   has_sampled_event(calls, label)
     or is_declared_sampled(calls, label)
-    or (bundles_with(calls, label) == 0 and not is_unsampled(calls))
+    or has_uncertain_odds(calls, label)
+    or (bundles_with(calls, label) == 0 and not is_unsampled(calls) and not has_odds(calls, label))
 }
 
 // The bundle that a call records. A declaration records nothing, and nor does a refused call.
@@ -209,6 +238,41 @@ spec fn Call.declares_sampled(self, label: Str) -> Bool {
 
 spec fn Call.declares_denominator(self, label: Str) -> Bool {
   self is :declare_denominator(declared) and declared == label
+}
+
+spec fn Call.odds_declared_for(self, label: Str) -> Odds? {
+  if self is :declare_longest_odds(declared, odds) and declared == label { odds } else { none }
+}
+
+spec fn Call.default_odds(self) -> Odds? {
+  if self is :declare_default_longest_odds(odds) { odds } else { none }
+}
+
+// Whether longest odds were declared for the label, or for the whole tally.
+spec fn has_odds(calls: [Call], label: Str) -> Bool {
+  has_own_odds(calls, label) or has_default_odds(calls)
+}
+
+// Whether the longest odds that apply to the label say that its events can be dropped.
+spec fn has_uncertain_odds(calls: [Call], label: Str) -> Bool {
+  has_own_uncertain_odds(calls, label)
+    or (not has_own_odds(calls, label) and has_uncertain_default_odds(calls))
+}
+
+spec fn has_own_odds(calls: [Call], label: Str) -> Bool {
+  calls.any(call => call.odds_declared_for(label) is not none)
+}
+
+spec fn has_own_uncertain_odds(calls: [Call], label: Str) -> Bool {
+  calls.any(call => is_uncertain(call.odds_declared_for(label)))
+}
+
+spec fn has_default_odds(calls: [Call]) -> Bool {
+  calls.any(call => call.default_odds() is not none)
+}
+
+spec fn has_uncertain_default_odds(calls: [Call]) -> Bool {
+  calls.any(call => is_uncertain(call.default_odds()))
 }
 
 // Whether the label was declared as a denominator before its first event.

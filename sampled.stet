@@ -227,6 +227,8 @@ fn Tally.may_have_lost_events(self, label: Str) -> Bool {
 
 pub spec fn Tally.has_recorded(self, label: Str) -> Bool { @by_label.has(label) }
 pub spec fn Tally.is_denominator(self, label: Str) -> Bool { @pairs.is_denominator(label) }
+pub spec fn Tally.odds_declared_for(self, label: Str) -> Odds? { @longest_odds.by_label.get(label) }
+pub spec fn Tally.default_odds(self) -> Odds? { @longest_odds.for_tally }
 
 // How many bundles have gone into one of a label's totals.
 pub spec fn Tally.bundles_in(self, label: Str, measure: Measure) -> Int {

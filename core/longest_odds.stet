@@ -3,7 +3,10 @@
 
 import ./odds { Odds, longer }
 
-pub type LongestOdds { by_label: Map<Text, Odds> = Map(), for_tally: Odds? = none }
+pub type LongestOdds {
+  pub readonly by_label: Map<Text, Odds> = Map(),
+  pub readonly for_tally: Odds? = none,
+}
 
 pub fn LongestOdds.new() -> LongestOdds { LongestOdds {} }
 
