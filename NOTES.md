@@ -16,11 +16,14 @@ None.
 6. A total that includes a sampled event is never called exact.
 7. A call that's refused changes nothing.
 8. An exact total with enough draws is never called unreliable.
+9. A label whose longest odds aren't certain is never called exact.
 
 ## Other rules
 - A label that's listed twice on one event counts once.
 - A count's range never goes below the number of events recorded. Other ranges aren't cut off, so a
   rate's may pass 0 or 1.
+- A label with no events is exactly 0 if its declared odds are certain, whatever else was sampled.
+  With no odds declared, that takes a tally in which nothing was. It has too few draws either way.
 - Both minimums apply to an exact total, whose effective draws are its draws. So an effective
   minimum above `min_draws` asks more of exact totals too.
 - A `:real` value counts as a whole number if it has no fraction and fits in an Int.

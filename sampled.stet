@@ -220,7 +220,9 @@ fn Tally.stored(self, label: Str, measure: Measure) -> Total {
 
 // A dropped event leaves no trace, so a label can be sampled though none of its events show it.
 fn Tally.may_have_lost_events(self, label: Str) -> Bool {
-  @declared_sampled.has(label) or (@has_seen_sampling and not @by_label.has(label))
+  if @declared_sampled.has(label) { return true }
+  if @longest_odds.of(label) is some(odds) { return not odds.is_certain() }
+  @has_seen_sampling and not @by_label.has(label)
 }
 
 // The claims are written in terms of these definitions, which are never compiled.
