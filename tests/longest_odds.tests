@@ -63,3 +63,41 @@ test "declaring a label's odds doesn't count as its first event" {
   expect tally.labels().is_empty()
   expect tally.declare_denominator("request") succeeds
 }
+
+const missed = "[unreliable: events at the longest odds may have been missed]"
+
+fn add_payments(edit tally: Tally) {
+  for cents in 1..=100 { tally.add(event("pay", cents), Odds.one_in(2)) }
+}
+
+fn printed_payments(tally: Tally) -> List<Text> {
+  [tally.count("pay"), tally.sum("pay"), found(tally.average("pay"))].map(answer => "{answer}")
+}
+
+test "many draws at short odds don't hide that none came at a label's longest" {
+  var early = Tally.new(), late = Tally.new()
+  late.declare_default_longest_odds(Odds.one_in(1000))
+  late.declare_longest_odds("pay", Odds.one_in(2))
+  add_payments(edit late)
+  numbers = printed_payments(late)
+  expect numbers == ["200 (172 to 228)", "10100 (8488 to 11712)", "50.5 (46.5 to 54.5)"]
+  late.declare_longest_odds("pay", Odds.one_in(1000))
+
+  for one_in in [1000, 2] { early.declare_longest_odds("pay", Odds.one_in(one_in)) }
+  add_payments(edit early)
+  for tally in [early, late] {
+    expect printed_payments(tally) == numbers.map(printed => "{printed} {missed}")
+  }
+}
+
+test "a count is reliable once it could take one more event at its longest odds" {
+  var tally = Tally.new()
+  tally.declare_longest_odds("pay", Odds.one_in(10))
+  add_many(edit tally, 214, event("pay"), one_in: 2)
+  expect "{tally.count("pay")}" == "428 (387 to 469) {missed}"
+  count = tally.count("pay").even_if_unreliable()
+  expect count.draws == 214 and count.effective_draws == 214
+
+  tally.add(event("pay"), Odds.one_in(2))
+  expect "{tally.count("pay")}" == "430 (389 to 471)"
+}
