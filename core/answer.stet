@@ -18,12 +18,13 @@ pub data Estimate {
   effective_draws: Int,
 }
 
-pub table Warning       | reason: Str {
-  too_few_draws         | "too few draws"
-  dominated             | "dominated by a few heavily scaled draws"
-  denominator_near_zero | "the denominator's range includes zero"
-  no_spread             | "the draws are too alike to show the error"
-  overflow              | "too large for a float"
+pub table Warning        | reason: Str {
+  too_few_draws          | "too few draws"
+  dominated              | "dominated by a few heavily scaled draws"
+  denominator_near_zero  | "the denominator's range includes zero"
+  no_spread              | "the draws are too alike to show the error"
+  overflow               | "too large for a float"
+  may_have_missed_events | "events at the longest odds may have been missed"
 }
 
 // This is a variant, and not a flag beside the estimate, so that a caller can't overlook it.

@@ -11,6 +11,9 @@ data Row { labels: List<Label>, halves: i8, one_in: OneIn }
 data Bundle { rows: List<Row>, one_in: OneIn }
 data Question { label: Label, is_sum: Bool }
 
+// The longest odds of a label, or of the whole tally if that's none, in two stages.
+data Declaration { label: Label?, first: OneIn, second: OneIn }
+
 // The minimums are low, so that short lists of bundles fall on both sides of them.
 table Caller | confidence: F64 | z: F64         | min_draws: Int | effective: Int? | max_heavy_share: F64 {
   lax        | 0.5             | 0.674489750196 | 2              | none            | 1.0
@@ -26,7 +29,7 @@ fn Caller.finds_too_few(self, draws: Int, effective_draws: Int) -> Bool {
   draws < @min_draws or effective_draws < @min_effective_draws()
 }
 
-fn tally_of(bundles: [Bundle], caller: Caller = :usual) -> Tally {
+fn tally_of(bundles: [Bundle], caller: Caller = :usual, declared: [Declaration] = []) -> Tally {
   var tally = Tally.new(Standards {
     confidence: caller.confidence,
     min_draws: caller.min_draws,
@@ -37,6 +40,14 @@ fn tally_of(bundles: [Bundle], caller: Caller = :usual) -> Tally {
   for label in Label.all { tally.declare_denominator(label.name) }
   for bundle in bundles {
     tally.add_bundle(bundle.rows.map(event_of), Odds.one_in(bundle.one_in))
+  }
+
+  for declaration in declared {
+    odds = Odds.one_in(declaration.first).then(Odds.one_in(declaration.second))
+    match declaration.label {
+      some(label) => tally.declare_longest_odds(label.name, odds)
+      none => tally.declare_default_longest_odds(odds)
+    }
   }
 
   tally
@@ -111,9 +122,46 @@ fn equal_draws_worth(variances: [F64]) -> Int {
   (1.000001 / variances.sum(part => (part / whole).powi(2))).to_int() else panic("it's small")
 }
 
-fn model_is_sampled(bundles: [Bundle], label: Label) -> Bool {
+fn model_longest(declared: [Declaration], label: Label) -> Declaration? {
+  own = declared.filter(declaration => declaration.label == label)
+  applying = if own.is_empty() {
+    declared.filter(declaration => declaration.label is none)
+  } else {
+    own
+  }
+
+  applying.max_by(declaration => declaration.first * declaration.second)
+}
+
+// An event with only this label, kept by itself at its longest odds, if they're declared and aren't
+// certain.
+fn imagined_bundle(declared: [Declaration], label: Label) -> Bundle? {
+  longest = try model_longest(declared, label)
+  if longest.first * longest.second == 1 { return none }
+  Bundle {
+    rows: [Row { labels: [label], halves: 0, one_in: longest.second }],
+    one_in: longest.first,
+  }
+}
+
+fn model_may_have_missed(
+  bundles: [Bundle],
+  declared: [Declaration],
+  label: Label,
+  caller: Caller,
+) -> Bool {
+  imagined = imagined_bundle(declared, label) else return false
+  (_, effective_draws) =
+    model_draw_counts(bundles + [imagined], declared, Question { label, is_sum: false })
+  effective_draws < caller.min_effective_draws()
+}
+
+fn model_is_sampled(bundles: [Bundle], declared: [Declaration], label: Label) -> Bool {
+  if imagined_bundle(declared, label) is not none { return true }
+
   // A label that never arrived may have been dropped, if anything could have been.
-  if not bundles.any(bundle => bundle.rows.any(row => row.labels.has(label))) {
+  if model_longest(declared, label) is none
+      and not bundles.any(bundle => bundle.rows.any(row => row.labels.has(label))) {
     return bundles.any(bundle => bundle.one_in > 1 or bundle.rows.any(row => row.one_in > 1))
   }
 
@@ -123,8 +171,8 @@ fn model_is_sampled(bundles: [Bundle], label: Label) -> Bool {
 }
 
 // A total's draws, and its effective draws.
-fn model_draw_counts(bundles: [Bundle], question: Question) -> (Int, Int) {
-  if not model_is_sampled(bundles, question.label) {
+fn model_draw_counts(bundles: [Bundle], declared: [Declaration], question: Question) -> (Int, Int) {
+  if not model_is_sampled(bundles, declared, question.label) {
     labeled = bundles.count(bundle => bundle.rows.any(row => row.labels.has(question.label)))
     return (labeled, labeled)
   }
@@ -138,8 +186,13 @@ fn expect_matches(estimate: Estimate, value: F64, variance: F64) {
   expect (estimate.standard_error.powi(2) - variance).abs() <= 1e-9 * variance + 1e-15
 }
 
-fn expect_total_matches(bundles: [Bundle], question: Question, caller: Caller) {
-  answer = question.ask(tally_of(bundles, caller))
+fn expect_total_matches(
+  bundles: [Bundle],
+  declared: [Declaration],
+  question: Question,
+  caller: Caller,
+) {
+  answer = question.ask(tally_of(bundles, caller, declared))
   estimate = answer.even_if_unreliable()
   total = model_total(bundles, question)
   expect_matches(estimate, total, model_variance(bundles, row => question.of(row)))
@@ -149,16 +202,25 @@ fn expect_total_matches(bundles: [Bundle], question: Question, caller: Caller) {
   expect is_close(estimate.low, max(total - margin, least))
   expect is_close(estimate.high, total + margin)
   expect answer.warnings().has(:dominated) == model_is_dominated(bundles, question, caller)
-  expect answer.warnings().all(warning => warning is :too_few_draws | :dominated)
+  expect answer.warnings()
+    .all(warning => warning is :too_few_draws | :dominated | :may_have_missed_events)
 
-  (draws, effective_draws) = model_draw_counts(bundles, question)
+  (draws, effective_draws) = model_draw_counts(bundles, declared, question)
   expect estimate.draws == draws and estimate.effective_draws == effective_draws
-  expect answer.warnings().has(:too_few_draws)
-    == caller.finds_too_few(estimate.draws, effective_draws)
+  has_too_few = caller.finds_too_few(draws, effective_draws)
+  expect answer.warnings().has(:too_few_draws) == has_too_few
+  expect answer.warnings().has(:may_have_missed_events)
+    == (not has_too_few and model_may_have_missed(bundles, declared, question.label, caller))
 }
 
-fn expect_ratio_matches(bundles: [Bundle], above: Question, below: Question, caller: Caller) {
-  found = tally_of(bundles, caller).ratio(above.quantity(), below.quantity())
+fn expect_ratio_matches(
+  bundles: [Bundle],
+  declared: [Declaration],
+  above: Question,
+  below: Question,
+  caller: Caller,
+) {
+  found = tally_of(bundles, caller, declared).ratio(above.quantity(), below.quantity())
   denominator = model_total(bundles, below)
   expect (found is none) == (denominator == 0.0)
   answer = found else return
@@ -181,11 +243,11 @@ fn expect_ratio_matches(bundles: [Bundle], above: Question, below: Question, cal
   expect not warnings.has(:overflow)
 
   has_spread = not variances.is_empty()
-  is_sampled = [above, below].any(side => model_is_sampled(bundles, side.label))
+  is_sampled = [above, below].any(side => model_is_sampled(bundles, declared, side.label))
   expect warnings.has(:no_spread) == (is_sampled and not has_spread)
 
-  (draws_above, effective_above) = model_draw_counts(bundles, above)
-  (draws_below, effective_below) = model_draw_counts(bundles, below)
+  (draws_above, effective_above) = model_draw_counts(bundles, declared, above)
+  (draws_below, effective_below) = model_draw_counts(bundles, declared, below)
   var effective_draws = min(effective_above, effective_below)
   if has_spread {
     effective_draws = min(effective_draws, equal_draws_worth(variances))
@@ -193,20 +255,33 @@ fn expect_ratio_matches(bundles: [Bundle], above: Question, below: Question, cal
 
   expect estimate.draws == min(draws_above, draws_below)
   expect estimate.effective_draws == effective_draws
-  expect warnings.has(:too_few_draws) == caller.finds_too_few(estimate.draws, effective_draws)
+  has_too_few = caller.finds_too_few(estimate.draws, effective_draws)
+  expect warnings.has(:too_few_draws) == has_too_few
+
+  may_have_missed =
+    [above, below].any(side => model_may_have_missed(bundles, declared, side.label, caller))
+  expect warnings.has(:may_have_missed_events) == (may_have_missed and not has_too_few)
 }
 
-test "counts and sums match the model" (bundles: List<Bundle>, question: Question, caller: Caller) {
-  expect_total_matches(bundles, question, caller)
+test "counts and sums match the model" (
+  bundles: List<Bundle>,
+  declared: List<Declaration>,
+  question: Question,
+  caller: Caller,
+) {
+  expect_total_matches(bundles, [], question, caller)
+  expect_total_matches(bundles, declared, question, caller)
 }
 
 test "ratios match the model" (
   bundles: List<Bundle>,
+  declared: List<Declaration>,
   above: Question,
   below: Question,
   caller: Caller,
 ) {
-  expect_ratio_matches(bundles, above, below, caller)
+  expect_ratio_matches(bundles, [], above, below, caller)
+  expect_ratio_matches(bundles, declared, above, below, caller)
 }
 
 // Generated bundles seldom share an error evenly enough to reach a minimum, so these are more
@@ -221,16 +296,27 @@ fn similar_bundle(edit rng: random.Rng, lowest: i8) -> Bundle {
   Bundle { rows, one_in: if rng.chance(0.2) { 1 } else { 4 } }
 }
 
+fn any_declaration(edit rng: random.Rng) -> Declaration {
+  Declaration {
+    label: Label.all.get(rng.below(4)),
+    first: 1 + rng.below(4),
+    second: 1 + rng.below(4),
+  }
+}
+
 test "every question matches the model on bundles that are alike" {
   seed = each(0..24)
   var rng = random.new(u64(seed))
   bundles =
     List.filled_by(4 + 2 * seed, _ => similar_bundle(edit rng, if seed % 2 == 0 { 5 } else { -12 }))
   caller = each(Caller.all)
+  declared = List.filled_by(each(0, 3), _ => any_declaration(edit rng))
   questions = Label.all.flat_map(label => [false, true].map(is_sum => Question { label, is_sum }))
   for above in questions {
-    expect_total_matches(bundles, above, caller)
-    for below in questions { expect_ratio_matches(bundles, above, below, caller) }
+    expect_total_matches(bundles, declared, above, caller)
+    for below in questions {
+      expect_ratio_matches(bundles, declared, above, below, caller)
+    }
   }
 }
 

@@ -1,0 +1,43 @@
+// Samples populations whose events at the longest odds may well all be dropped. If those odds are
+// declared, an answer should seldom be both reliable and wrong. This relies on no formula.
+
+import random
+import sampled { Answer, Event, Odds, Tally }
+import ./helpers { event }
+
+const samples = 200
+
+// Twice the 5% of ranges that are meant to miss, which is three standard deviations above it.
+const most_misleading = 20
+
+// Samples some equal events. It skips to each one that's kept, since most are dropped.
+fn offer(edit tally: Tally, edit rng: random.Rng, offered: Int, repeated: Event, one_in: Int) {
+  var position = 0.0
+  loop {
+    position += 1.0 + ((1.0 - rng.float()).ln() / (1.0 - 1.0 / F64(one_in)).ln()).floor()
+    if position > F64(offered) { return }
+    tally.add(repeated, Odds.one_in(one_in))
+  }
+}
+
+fn misleads(answer: Answer?, truth: F64) -> Bool {
+  answer is some(:reliable(estimate)) and not (estimate.low <= truth <= estimate.high)
+}
+
+test "a count seldom misleads, however few events it expects to keep at its longest odds" {
+  one_in = each(10, 30, 1000)
+  failures = each(200, 1000)
+  halves_kept = each(1, 4, 10, 120)
+  requests = one_in * halves_kept / 2
+  var rng = random.new(1), answers = List<Answer>()
+  for _ in 0..samples {
+    var tally = Tally.new()
+    tally.declare_default_longest_odds(Odds.one_in(one_in))
+    offer(edit tally, edit rng, failures, event("pay"), one_in: 2)
+    offer(edit tally, edit rng, requests, event("pay"), one_in)
+    answers.push(tally.count("pay"))
+  }
+
+  expect answers.count(answer => misleads(answer, F64(failures + requests))) <= most_misleading
+  if halves_kept == 120 { expect answers.all(answer => answer is :reliable(_)) }
+}
