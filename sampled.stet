@@ -170,7 +170,12 @@ pub fn Tally.count(self, label: Str) -> Answer {
     estimate.low
   }
 
-  judge(Estimate { ..estimate, low }, total.doubts(@standards), @standards)
+  judge(
+    Estimate { ..estimate, low },
+    total.doubts(@standards),
+    @is_count_fragile(label),
+    @standards,
+  )
 }
 
 // Estimates the sum of the values of the events that had this label.
@@ -178,7 +183,7 @@ pub fn Tally.sum(self, label: Str) -> Answer {
   claim @has_judged(result, :sum(label), :sum(label))
 
   total = @total(:sum(label))
-  judge(total.estimate(@standards), total.doubts(@standards), @standards)
+  judge(total.estimate(@standards), total.doubts(@standards), @is_count_fragile(label), @standards)
 }
 
 // Estimates the mean value of the events that had this label. Returns none if none were recorded.
@@ -201,6 +206,7 @@ fn Tally.quotient(self, numerator: Quantity, denominator: Quantity) -> Answer? {
     @total(numerator),
     @total(denominator),
     ratio => @pairs.variance(numerator, denominator, ratio),
+    @is_count_fragile(numerator.label()) or @is_count_fragile(denominator.label()),
     @standards,
   )
 }
@@ -223,6 +229,15 @@ fn Tally.may_have_lost_events(self, label: Str) -> Bool {
   if @declared_sampled.has(label) { return true }
   if @longest_odds.of(label) is some(odds) { return not odds.is_certain() }
   @has_seen_sampling and not @by_label.has(label)
+}
+
+// Whether one more event at the label's longest odds would leave its count with too few effective
+// draws.
+fn Tally.is_count_fragile(self, label: Str) -> Bool {
+  odds = @longest_odds.of(label) else return false
+  minimum = standards_types.effective_minimum(@standards)
+  not odds.is_certain()
+    and @stored(label, :count).variance().is_swamped_by(odds.unit_variance(), minimum)
 }
 
 // The claims are written in terms of these definitions, which are never compiled.

@@ -52,7 +52,12 @@ pub fn estimate_around(
 }
 
 // Every answer is made here. `doubts` are the warnings that the estimate doesn't show by itself.
-pub fn judge(estimate: Estimate, doubts: [Warning], standards: Standards) -> Answer {
+pub fn judge(
+  estimate: Estimate,
+  doubts: [Warning],
+  may_have_missed_events: Bool,
+  standards: Standards,
+) -> Answer {
   proved require estimate.effective_draws <= estimate.draws
 
   claim identical(result.even_if_unreliable(), estimate)
@@ -63,6 +68,7 @@ pub fn judge(estimate: Estimate, doubts: [Warning], standards: Standards) -> Ans
   claim (result is :reliable(_))
     == (has_enough_draws(estimate, standards)
       and doubts.is_empty()
+      and not may_have_missed_events
       and estimate.low.is_finite()
       and estimate.high.is_finite())
 
@@ -73,6 +79,7 @@ pub fn judge(estimate: Estimate, doubts: [Warning], standards: Standards) -> Ans
   if has_too_few { warnings.push(:too_few_draws) }
   warnings.extend(doubts)
   if not (estimate.low.is_finite() and estimate.high.is_finite()) { warnings.push(:overflow) }
+  if may_have_missed_events and not has_too_few { warnings.push(:may_have_missed_events) }
   if warnings.is_empty() { :reliable(estimate) } else { :unreliable(estimate, warnings) }
 }
 

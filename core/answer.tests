@@ -1,5 +1,10 @@
 fn answer(value: F64, standard_error: F64, draws: Int = 30) -> Answer {
-  judge(estimate_around(value, standard_error, draws, draws, Standards {}), [], Standards {})
+  judge(
+    estimate_around(value, standard_error, draws, draws, Standards {}),
+    [],
+    may_have_missed_events: false,
+    Standards {},
+  )
 }
 
 test "29 draws are too few, and 30 are enough" {

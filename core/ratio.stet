@@ -13,8 +13,13 @@ pub fn divide(
   numerator: Total,
   denominator: Total,
   variance_at: fn(F64) -> Variance,
+  may_have_missed_events: Bool,
   standards: Standards,
 ) -> Answer? {
+  proved require if may_have_missed_events {
+    numerator.amount.is_sampled or denominator.amount.is_sampled
+  }
+
   claim (result is none) == (denominator.amount.scaled() == 0.0)
   claim if result is some(:reliable(_)) {
     numerator.amount.scaled().is_finite() and denominator.amount.scaled().is_finite()
@@ -61,6 +66,7 @@ pub fn divide(
   judge(
     estimate_around(value, standard_error, draws, effective_draws, standards),
     doubts,
+    may_have_missed_events,
     standards,
   )
 }

@@ -34,6 +34,10 @@ pub fn Total.add_draw(edit self, draw: Amount) {
 // The same total, for a label that may have had events dropped.
 pub fn Total.as_sampled(self) -> Total { Total { ..self, amount: @amount.as_sampled() } }
 
+pub fn Total.variance(self) -> Variance {
+  Variance { total: @amount.variance, squares: @squared_variances }
+}
+
 pub fn Total.estimate(self, standards: Standards) -> Estimate {
   claim identical(result.value, @amount.scaled())
   claim result.draws == @draws()
@@ -41,7 +45,7 @@ pub fn Total.estimate(self, standards: Standards) -> Estimate {
 
   value = @amount.scaled()
   if @amount.is_sampled {
-    variance = Variance { total: @amount.variance, squares: @squared_variances }
+    variance = @variance()
     effective_draws = variance.effective_draws(at_most: @uncertain_bundles)
     estimate_around(value, variance.total.sqrt(), @uncertain_bundles, effective_draws, standards)
   } else {

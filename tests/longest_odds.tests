@@ -1,6 +1,6 @@
 // What declared odds say about events that may all have been dropped.
 
-import sampled { Answer, Event, Odds, Tally }
+import sampled { Answer, Event, Odds, Standards, Tally }
 import ./helpers { add_many, event }
 
 fn found(answer: Answer?) -> Answer { answer else panic("the test recorded the denominator") }
@@ -100,4 +100,20 @@ test "a count is reliable once it could take one more event at its longest odds"
 
   tally.add(event("pay"), Odds.one_in(2))
   expect "{tally.count("pay")}" == "430 (389 to 471)"
+}
+
+test "the warning goes by the minimum for effective draws" {
+  (min_draws, effective) = each((30, 29), (2, 30))
+  var tally = Tally.new(Standards { min_draws, min_effective_draws: effective })
+  tally.declare_longest_odds("pay", Odds.one_in(10))
+  add_many(edit tally, 214, event("pay"), one_in: 2)
+  expect tally.count("pay").warnings()
+    == if effective == 30 { [:may_have_missed_events] } else { [] }
+}
+
+test "odds whose variance is too large for a float give the warning, and no overflow" {
+  var tally = Tally.new()
+  tally.declare_default_longest_odds(Odds.probability(each(1e-50, 1e-100, 1e-300)))
+  add_payments(edit tally)
+  expect "{tally.count("pay")}" == "200 (172 to 228) {missed}"
 }
