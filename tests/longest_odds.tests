@@ -117,3 +117,46 @@ test "odds whose variance is too large for a float give the warning, and no over
   add_payments(edit tally)
   expect "{tally.count("pay")}" == "200 (172 to 228) {missed}"
 }
+
+// Each success has a size of its own, so that ratios of sums have some spread.
+fn with_successes(successes: Int) -> Tally {
+  var tally = Tally.new()
+  tally.declare_denominator("request")
+  for size in 1..=successes {
+    tally.add(Event { labels: ["request", "ok"], value: :whole(size) }, Odds.one_in(1000))
+  }
+
+  tally
+}
+
+test "a success rate isn't reliable if its sampled failures may all have been dropped" {
+  var tally = with_successes(200)
+  tally.declare_default_longest_odds(Odds.one_in(1000))
+  tally.add(event("request"), Odds.certain())
+  expect tally.count("ok") is :reliable(_) and tally.count("request") is :reliable(_)
+  expect per_request(tally, "ok").warnings() == [:may_have_missed_events]
+  expect tally.ratio(:sum("ok"), :count("request")) is some(:reliable(_))
+}
+
+test "a success rate with enough sampled failures is reliable" {
+  var tally = with_successes(160)
+  tally.declare_default_longest_odds(Odds.one_in(1000))
+  add_many(edit tally, 40, event("request"), one_in: 1000)
+  expect "{per_request(tally, "ok")}" == "0.800 (0.745 to 0.855)"
+}
+
+test "the failure that a rate may have missed has its denominator's odds" {
+  label = each("request", "ok")
+  var tally = with_successes(200)
+  tally.declare_longest_odds(label, Odds.one_in(1000))
+  tally.add(event("request"), Odds.certain())
+  expect per_request(tally, "ok").warnings()
+    == if label == "ok" { [] } else { [:may_have_missed_events] }
+}
+
+test "a rate with no failures may have missed some, but a count over itself can't have" {
+  var tally = with_successes(200)
+  tally.declare_default_longest_odds(Odds.one_in(1000))
+  expect per_request(tally, "ok").warnings() == [:no_spread, :may_have_missed_events]
+  expect per_request(tally, "request").warnings() == [:no_spread]
+}
