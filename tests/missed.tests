@@ -3,7 +3,7 @@
 
 import random
 import sampled { Answer, Event, Odds, Tally }
-import ./helpers { event }
+import ./helpers { add_many, event }
 
 const samples = 200
 
@@ -40,4 +40,25 @@ test "a count seldom misleads, however few events it expects to keep at its long
 
   expect answers.count(answer => misleads(answer, F64(failures + requests))) <= most_misleading
   if halves_kept == 120 { expect answers.all(answer => answer is :reliable(_)) }
+}
+
+test "a success rate seldom misleads, however few sampled failures it expects to keep" {
+  one_in = each(10, 1000)
+  certain_failures = each(1, 40)
+  halves_kept = each(1, 4, 10, 120)
+  (successes, failures) = (200 * one_in, one_in * halves_kept / 2)
+  var rng = random.new(1), answers = List<Answer?>()
+  for _ in 0..samples {
+    var tally = Tally.new()
+    tally.declare_denominator("request")
+    tally.declare_default_longest_odds(Odds.one_in(one_in))
+    offer(edit tally, edit rng, successes, Event { labels: ["request", "ok"] }, one_in)
+    offer(edit tally, edit rng, failures, event("request"), one_in)
+    add_many(edit tally, certain_failures, event("request"), one_in: 1)
+    answers.push(tally.ratio(:count("ok"), :count("request")))
+  }
+
+  truth = F64(successes) / F64(successes + failures + certain_failures)
+  expect answers.count(answer => misleads(answer, truth)) <= most_misleading
+  if halves_kept == 120 { expect answers.all(answer => answer is some(:reliable(_))) }
 }

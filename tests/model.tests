@@ -258,8 +258,17 @@ fn expect_ratio_matches(
   has_too_few = caller.finds_too_few(estimate.draws, effective_draws)
   expect warnings.has(:too_few_draws) == has_too_few
 
-  may_have_missed =
+  var may_have_missed =
     [above, below].any(side => model_may_have_missed(bundles, declared, side.label, caller))
+  is_rate = not above.is_sum and not below.is_sum and above.label != below.label
+  if is_rate and imagined_bundle(declared, below.label) is some(imagined) {
+    with_it = model_draws(
+      bundles + [imagined],
+      row => above.of(row) * denominator - below.of(row) * numerator,
+    )
+    if equal_draws_worth(with_it) < caller.min_effective_draws() { may_have_missed = true }
+  }
+
   expect warnings.has(:may_have_missed_events) == (may_have_missed and not has_too_few)
 }
 
