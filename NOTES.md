@@ -32,6 +32,7 @@ None.
 - A rate and its complement have the same error, but only the rarer may be marked, since its
   numerator has too few draws. That happens with 25 failures in 200, or with under 30 failures that
   were all kept.
+- A rate with no failures can have both `:no_spread` and `:may_have_missed_events`.
 - If floats can't show how an error is shared, the answer is marked as having too few draws. That
   takes sampled values above about 1e75 or below 1e-75, or a ratio whose error comes from draws that
   have just one of its labels and are millions of times smaller than the rest.

@@ -20,6 +20,7 @@ import ./core/quantity as quantity_types
 import ./core/ratio { divide }
 import ./core/standards as standards_types
 import ./core/total { Total }
+import ./core/variance { Variance }
 
 pub type Measure = quantity_types.Measure
 
@@ -206,7 +207,7 @@ fn Tally.quotient(self, numerator: Quantity, denominator: Quantity) -> Answer? {
     @total(numerator),
     @total(denominator),
     ratio => @pairs.variance(numerator, denominator, ratio),
-    @is_count_fragile(numerator.label()) or @is_count_fragile(denominator.label()),
+    ratio => @is_ratio_fragile(numerator, denominator, ratio),
     @standards,
   )
 }
@@ -234,10 +235,28 @@ fn Tally.may_have_lost_events(self, label: Str) -> Bool {
 // Whether one more event at the label's longest odds would leave its count with too few effective
 // draws.
 fn Tally.is_count_fragile(self, label: Str) -> Bool {
+  @would_swamp(label, 1.0, @stored(label, :count).variance())
+}
+
+// The same for either of a ratio's labels, or for its own error if it's of two labels' counts.
+fn Tally.is_ratio_fragile(self, numerator: Quantity, denominator: Quantity, ratio: F64) -> Bool {
+  if @is_count_fragile(numerator.label()) or @is_count_fragile(denominator.label()) { return true }
+
+  // An event with only the denominator's label moves numerator - ratio × denominator by -ratio.
+  numerator is :count(above)
+    and denominator is :count(below)
+    and above != below
+    and @would_swamp(below, -ratio, @pairs.variance(numerator, denominator, ratio))
+}
+
+// Whether a draw of this size, at the label's longest odds, would leave `variance` with too few
+// effective draws. There's no such draw unless those odds are declared and aren't certain.
+fn Tally.would_swamp(self, label: Str, size: F64, variance: Variance) -> Bool {
   odds = @longest_odds.of(label) else return false
+  if odds.is_certain() { return false }
+
   minimum = standards_types.effective_minimum(@standards)
-  not odds.is_certain()
-    and @stored(label, :count).variance().is_swamped_by(odds.unit_variance(), minimum)
+  variance.with_draw(odds.unit_variance() * size * size).effective_draws(at_most: minimum) < minimum
 }
 
 // The claims are written in terms of these definitions, which are never compiled.

@@ -9,17 +9,15 @@ import ./variance { Variance }
 const rounding_share = 1e-12
 
 // Returns none if the denominator is zero. `variance_at(r)` is that of numerator - r × denominator.
+// `is_fragile_at(r)` says whether one missed event would leave a ratio of r too few effective
+// draws.
 pub fn divide(
   numerator: Total,
   denominator: Total,
   variance_at: fn(F64) -> Variance,
-  may_have_missed_events: Bool,
+  is_fragile_at: fn(F64) -> Bool,
   standards: Standards,
 ) -> Answer? {
-  proved require if may_have_missed_events {
-    numerator.amount.is_sampled or denominator.amount.is_sampled
-  }
-
   claim (result is none) == (denominator.amount.scaled() == 0.0)
   claim if result is some(:reliable(_)) {
     numerator.amount.scaled().is_finite() and denominator.amount.scaled().is_finite()
@@ -66,7 +64,7 @@ pub fn divide(
   judge(
     estimate_around(value, standard_error, draws, effective_draws, standards),
     doubts,
-    may_have_missed_events,
+    may_have_missed_events: is_sampled and is_fragile_at(value),
     standards,
   )
 }

@@ -1,12 +1,14 @@
 // How many draws an answer's error really rests on.
 
-import ./standards { MinDraws }
-
 // The sum of the variances that some draws add, and the sum of their squares.
 pub data Variance { total: F64, squares: F64 }
 
 // Without this, rounding could leave 30 equal draws just short of 30.
 const rounding_allowance = 1.000001
+
+pub fn Variance.with_draw(self, added: F64) -> Variance {
+  Variance { total: @total + added, squares: @squares + added * added }
+}
 
 // How many equal draws would say as much about the error as these do, by the Welch–Satterthwaite
 // formula. If k draws give a share s of the variance, it's at most k / s², whatever the others are.
@@ -20,11 +22,4 @@ pub fn Variance.effective_draws(self, at_most: Int) -> Int {
   // Squares that a float can't hold say nothing about how the variance is shared.
   if not (F64.smallest_normal() <= @squares <= F64.max_value()) { return at_least }
   (@total / @squares * @total * rounding_allowance).to_int_clamped(at_least, at_most)
-}
-
-// Whether one more draw, which added this much variance, would leave under `minimum` effective
-// draws.
-pub fn Variance.is_swamped_by(self, added: F64, minimum: MinDraws) -> Bool {
-  with_it = Variance { total: @total + added, squares: @squares + added * added }
-  with_it.effective_draws(at_most: minimum) < minimum
 }
