@@ -1,6 +1,6 @@
 // What declared odds say about events that may all have been dropped.
 
-import sampled { Answer, Event, Odds, Standards, Tally }
+import sampled { Answer, Event, NotFinite, Odds, Quantity, Standards, Tally, Value }
 import ./helpers { add_many, event }
 
 fn found(answer: Answer?) -> Answer { answer else panic("the test recorded the denominator") }
@@ -159,4 +159,57 @@ test "a rate with no failures may have missed some, but a count over itself can'
   tally.declare_default_longest_odds(Odds.one_in(1000))
   expect per_request(tally, "ok").warnings() == [:no_spread, :may_have_missed_events]
   expect per_request(tally, "request").warnings() == [:no_spread]
+}
+
+type Label = a | b | c
+type OneIn = Int where 1 <= it <= 2
+data Recorded { labels: List<Label>, value: Value, one_in: OneIn }
+
+// The value and the standard error of every answer. They're printed so that NaN equals itself.
+fn all_numbers(tally: Tally) -> List<Text> {
+  var answers = Label.all.flat_map(label => [tally.count(label.name), tally.sum(label.name)])
+  quantities = Label.all.flat_map(label => [Quantity.count(label.name), Quantity.sum(label.name)])
+  for above in quantities {
+    answers.append(quantities.filter_map(below => tally.ratio(above, below)))
+  }
+
+  answers
+    .map(answer => answer.even_if_unreliable())
+    .map(estimate => "{estimate.value} ± {estimate.standard_error}")
+}
+
+fn expect_same_numbers(events: [Recorded], declared: [(Label?, OneIn)]) {
+  var tally = Tally.new()
+  for label in Label.all { tally.declare_denominator(label.name) }
+  for recorded in events {
+    labels = recorded.labels.map(label => "{label.name}")
+    tally.add(
+      Event { labels, value: recorded.value },
+      Odds.one_in(recorded.one_in),
+    ) catch NotFinite(_) {}
+  }
+
+  before = all_numbers(tally)
+  for (subject, one_in) in declared {
+    match subject {
+      some(label) => tally.declare_longest_odds(label.name, Odds.one_in(one_in))
+      none => tally.declare_default_longest_odds(Odds.one_in(one_in))
+    }
+
+    expect all_numbers(tally) == before
+  }
+}
+
+test "declaring odds changes no value or standard error" (
+  events: List<Recorded>,
+  first: (Label?, OneIn),
+  second: (Label?, OneIn),
+) {
+  expect_same_numbers(events, [first, second])
+}
+
+test "declaring odds doesn't even change the error of a ratio that has overflowed" {
+  huge = Recorded { labels: [:a], value: :real(1e308), one_in: 1 }
+  other = Recorded { labels: [:b], value: :whole(1), one_in: 2 }
+  expect_same_numbers([huge, huge, other], [(none, each(2, 1))])
 }
