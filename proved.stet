@@ -69,6 +69,47 @@ pub fn ratio_after(history: History, numerator: Quantity, denominator: Quantity)
   replay(history, numerator, denominator).ratio(numerator, denominator)
 }
 
+// Declaring odds changes no answer's value or standard error, whatever the tally holds. They're
+// declared for the whole tally if `label` is none.
+pub proof fn odds_change_no_number(
+  tally: Tally,
+  label: Text?,
+  odds: Odds,
+  above: Quantity,
+  below: Quantity,
+) {
+  spec asked = above.label()
+
+  claim have_same_numbers(tally.count(asked), with_odds(tally, label, odds).count(asked))
+  claim have_same_numbers(tally.sum(asked), with_odds(tally, label, odds).sum(asked))
+  claim have_same_numbers(tally.average(asked), with_odds(tally, label, odds).average(asked))
+  claim have_same_numbers(
+    ratio_or_none(tally, above, below),
+    ratio_or_none(with_odds(tally, label, odds), above, below),
+  )
+}
+
+fn with_odds(take tally: Tally, label: Text?, odds: Odds) -> Tally {
+  match label {
+    some(declared) => tally.declare_longest_odds(declared, odds)
+    none => tally.declare_default_longest_odds(odds)
+  }
+
+  tally
+}
+
+fn ratio_or_none(tally: Tally, above: Quantity, below: Quantity) -> Answer? {
+  tally.ratio(above, below) catch _ { none }
+}
+
+spec fn have_same_numbers(first: Answer?, second: Answer?) -> Bool {
+  identical(first?.even_if_unreliable().value, second?.even_if_unreliable().value)
+    and identical(
+      first?.even_if_unreliable().standard_error,
+      second?.even_if_unreliable().standard_error,
+    )
+}
+
 // The two quantities only say which totals the claims are about.
 fn replay(history: History, first: Quantity, second: Quantity) -> Tally {
   claim identical(result.standards, history.standards)
