@@ -17,6 +17,7 @@ None.
 7. A call that's refused changes nothing.
 8. An exact total with enough draws is never called unreliable.
 9. A label whose longest odds aren't certain is never called exact.
+10. Declaring odds never changes an estimate's value or standard error.
 
 ## Other rules
 - A label that's listed twice on one event counts once.

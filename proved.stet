@@ -203,6 +203,7 @@ spec fn holds_odds(tally: Tally, calls: [Call], label: Str) -> Bool {
 
 spec fn has_right_draws(tally: Tally, calls: [Call], quantity: Quantity) -> Bool {
   tally.counts_as_sampled(quantity) == counts_as_sampled(calls, quantity.label())
+    and tally.counts_as_sampled_without_odds(quantity) == seems_sampled(calls, quantity.label())
     and fewest_draws(calls, quantity) <= tally.draws_in(quantity) <= most_draws(calls, quantity)
     and tally.draws_in(quantity) <= bundles_with(calls, quantity.label())
 }
@@ -218,6 +219,9 @@ spec fn is_judged(found: Answer, history: History, first: Quantity, second: Quan
     and draws <= min(most_draws(calls, first), most_draws(calls, second))
     and draws <= min(bundles_with(calls, first.label()), bundles_with(calls, second.label()))
     and is_fairly_judged(found, is_sampled, history.standards)
+    and if not (seems_sampled(calls, first.label()) or seems_sampled(calls, second.label())) {
+      found.even_if_unreliable().standard_error == 0.0
+    }
 }
 
 spec fn fewest_draws(calls: [Call], quantity: Quantity) -> Int {
@@ -250,6 +254,13 @@ spec fn counts_as_sampled(calls: [Call], label: Str) -> Bool {
     or is_declared_sampled(calls, label)
     or has_uncertain_odds(calls, label)
     or (bundles_with(calls, label) == 0 and not is_unsampled(calls) and not has_odds(calls, label))
+}
+
+// The same, leaving out any odds that were declared.
+spec fn seems_sampled(calls: [Call], label: Str) -> Bool {
+  has_sampled_event(calls, label)
+    or is_declared_sampled(calls, label)
+    or (bundles_with(calls, label) == 0 and not is_unsampled(calls))
 }
 
 // The bundle that a call records. A declaration records nothing, and nor does a refused call.

@@ -206,6 +206,7 @@ fn Tally.quotient(self, numerator: Quantity, denominator: Quantity) -> Answer? {
   divide(
     @total(numerator),
     @total(denominator),
+    @seems_sampled(numerator) or @seems_sampled(denominator),
     ratio => @pairs.variance(numerator, denominator, ratio),
     ratio => @is_ratio_fragile(numerator, denominator, ratio),
     @standards,
@@ -229,7 +230,20 @@ fn Tally.stored(self, label: Str, measure: Measure) -> Total {
 fn Tally.may_have_lost_events(self, label: Str) -> Bool {
   if @declared_sampled.has(label) { return true }
   if @longest_odds.of(label) is some(odds) { return not odds.is_certain() }
+  @may_have_lost_all(label)
+}
+
+fn Tally.may_have_lost_all(self, label: Str) -> Bool {
   @has_seen_sampling and not @by_label.has(label)
+}
+
+// Whether a total would count as sampled if no odds had been declared. A ratio's error goes by
+// this, so that declaring odds can't change it even if it has overflowed.
+fn Tally.seems_sampled(self, quantity: Quantity) -> Bool {
+  label = quantity.label()
+  @stored(label, quantity.measure()).amount.is_sampled
+    or @declared_sampled.has(label)
+    or @may_have_lost_all(label)
 }
 
 // Whether one more event at the label's longest odds would leave its count with too few effective
@@ -284,11 +298,18 @@ pub spec fn Tally.counts_as_sampled(self, quantity: Quantity) -> Bool {
   @total(quantity).amount.is_sampled
 }
 
+pub spec fn Tally.counts_as_sampled_without_odds(self, quantity: Quantity) -> Bool {
+  @seems_sampled(quantity)
+}
+
 pub spec fn Tally.draws_in(self, quantity: Quantity) -> Int { @total(quantity).draws() }
 
 // Whether an answer has the draws and the warnings that it should, given the totals that it's from.
 pub spec fn Tally.has_judged(self, found: Answer, first: Quantity, second: Quantity) -> Bool {
   found.even_if_unreliable().draws == min(@draws_in(first), @draws_in(second))
+    and (@seems_sampled(first)
+      or @seems_sampled(second)
+      or found.even_if_unreliable().standard_error == 0.0)
     and is_fairly_judged(found, @counts_as_sampled(first) or @counts_as_sampled(second), @standards)
 }
 

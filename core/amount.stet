@@ -21,6 +21,7 @@ pub type Amount {
 }
   claim if @is_sampled { @exact is none }
   claim if @has_error { @is_sampled }
+  claim if not @is_sampled { identical(@variance, 0.0) }
 
 pub fn Amount.zero() -> Amount { Amount {} }
 
@@ -61,7 +62,9 @@ pub fn Amount.kept_at(self, odds: Odds) -> Amount {
   }
 }
 
-pub fn Amount.as_sampled(self) -> Amount { Amount { ..self, exact: none, is_sampled: true } }
+pub fn Amount.as_sampled(self) -> Amount {
+  Amount { ..self, scaled_up: FineSum.of(@scaled()), exact: none, is_sampled: true }
+}
 
 pub fn Amount.plus(self, other: Amount) -> Amount {
   Amount {

@@ -136,7 +136,6 @@ pub spec fn is_fairly_judged(answer: Answer, is_sampled: Bool, standards: Standa
     and (answer is :unreliable(_, warnings) and warnings.has(:too_few_draws)) == not has_enough
     and if not is_sampled {
       estimate.effective_draws == estimate.draws
-        and estimate.standard_error == 0.0
         and (answer is :reliable(_)) == (has_enough and fits)
     }
 }

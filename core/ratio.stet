@@ -8,12 +8,14 @@ import ./variance { Variance }
 // An error that's a smaller share of its ratio than this could be nothing but rounding.
 const rounding_share = 1e-12
 
-// Returns none if the denominator is zero. `variance_at(r)` is that of numerator - r × denominator.
-// `is_fragile_at(r)` says whether one missed event would leave a ratio of r too few effective
-// draws.
+// Returns none if the denominator is zero.
+// - `seems_sampled` says whether either total would count as sampled with no odds declared.
+// - `variance_at(r)` is that of numerator - r × denominator.
+// - `is_fragile_at(r)` says whether, at a ratio of r, a missed event would leave too few draws.
 pub fn divide(
   numerator: Total,
   denominator: Total,
+  seems_sampled: Bool,
   variance_at: fn(F64) -> Variance,
   is_fragile_at: fn(F64) -> Bool,
   standards: Standards,
@@ -32,17 +34,25 @@ pub fn divide(
       )
   }
 
+  claim if result?.even_if_unreliable() is some(estimate) {
+    divisor = denominator.amount.scaled()
+    identical(estimate.value, quotient(numerator.amount.scaled(), divisor))
+      and identical(
+        estimate.standard_error,
+        if seems_sampled { variance_at(estimate.value).total.sqrt() / divisor.abs() } else { 0.0 },
+      )
+  }
+
   above = numerator.estimate(standards)
   below = denominator.estimate(standards)
   if below.value == 0.0 { return none }
 
-  // Dividing by a total that has overflowed would give a zero that looked sound.
-  value = if below.value.is_finite() { above.value / below.value } else { F64.nan() }
+  value = quotient(above.value, below.value)
   prove if value.is_finite() { above.value.is_finite() and below.value.is_finite() }
 
   is_sampled = numerator.amount.is_sampled or denominator.amount.is_sampled
   variance = variance_at(value)
-  standard_error = if is_sampled { variance.total.sqrt() / below.value.abs() } else { 0.0 }
+  standard_error = if seems_sampled { variance.total.sqrt() / below.value.abs() } else { 0.0 }
 
   // A ratio is no more reliable than either of its totals.
   var doubts = numerator.doubts(standards)
@@ -67,4 +77,9 @@ pub fn divide(
     may_have_missed_events: is_sampled and is_fragile_at(value),
     standards,
   )
+}
+
+// Dividing by a total that has overflowed would give a zero that looked sound.
+fn quotient(above: F64, below: F64) -> F64 {
+  if below.is_finite() { above / below } else { F64.nan() }
 }

@@ -40,6 +40,7 @@ pub fn Total.variance(self) -> Variance {
 
 pub fn Total.estimate(self, standards: Standards) -> Estimate {
   claim identical(result.value, @amount.scaled())
+  claim identical(result.standard_error, @amount.variance.sqrt())
   claim result.draws == @draws()
   claim min(1, result.draws) <= result.effective_draws <= result.draws
 
@@ -49,6 +50,7 @@ pub fn Total.estimate(self, standards: Standards) -> Estimate {
     effective_draws = variance.effective_draws(at_most: @uncertain_bundles)
     estimate_around(value, variance.total.sqrt(), @uncertain_bundles, effective_draws, standards)
   } else {
+    prove identical(F64.sqrt(0.0), 0.0)
     Estimate {
       value,
       exact: @amount.exact,
