@@ -204,6 +204,7 @@ spec fn holds_odds(tally: Tally, calls: [Call], label: Str) -> Bool {
 spec fn has_right_draws(tally: Tally, calls: [Call], quantity: Quantity) -> Bool {
   tally.counts_as_sampled(quantity) == counts_as_sampled(calls, quantity.label())
     and tally.counts_as_sampled_without_odds(quantity) == seems_sampled(calls, quantity.label())
+    and tally.has_uncertain_odds(quantity.label()) == has_uncertain_odds(calls, quantity.label())
     and fewest_draws(calls, quantity) <= tally.draws_in(quantity) <= most_draws(calls, quantity)
     and tally.draws_in(quantity) <= bundles_with(calls, quantity.label())
 }
@@ -219,6 +220,9 @@ spec fn is_judged(found: Answer, history: History, first: Quantity, second: Quan
     and draws <= min(most_draws(calls, first), most_draws(calls, second))
     and draws <= min(bundles_with(calls, first.label()), bundles_with(calls, second.label()))
     and is_fairly_judged(found, is_sampled, history.standards)
+    and (has_uncertain_odds(calls, first.label())
+      or has_uncertain_odds(calls, second.label())
+      or not found.warnings().has(:may_have_missed_events))
     and if not (seems_sampled(calls, first.label()) or seems_sampled(calls, second.label())) {
       found.even_if_unreliable().standard_error == 0.0
     }

@@ -280,6 +280,10 @@ pub spec fn Tally.is_denominator(self, label: Str) -> Bool { @pairs.is_denominat
 pub spec fn Tally.odds_declared_for(self, label: Str) -> Odds? { @longest_odds.by_label.get(label) }
 pub spec fn Tally.default_odds(self) -> Odds? { @longest_odds.for_tally }
 
+pub spec fn Tally.has_uncertain_odds(self, label: Str) -> Bool {
+  @longest_odds.of(label) is some(odds) and not odds.is_certain()
+}
+
 // How many bundles have gone into one of a label's totals.
 pub spec fn Tally.bundles_in(self, label: Str, measure: Measure) -> Int {
   @stored(label, measure).bundles
@@ -311,6 +315,9 @@ pub spec fn Tally.has_judged(self, found: Answer, first: Quantity, second: Quant
       or @seems_sampled(second)
       or found.even_if_unreliable().standard_error == 0.0)
     and is_fairly_judged(found, @counts_as_sampled(first) or @counts_as_sampled(second), @standards)
+    and if found.warnings().has(:may_have_missed_events) {
+      @has_uncertain_odds(first.label()) or @has_uncertain_odds(second.label())
+    }
 }
 
 // A total of what was recorded, if all of that was whole and certain to be kept.

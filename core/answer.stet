@@ -64,6 +64,9 @@ pub fn judge(
   claim if estimate.draws < standards.min_draws { result.warnings().has(:too_few_draws) }
   claim result.warnings().has(:too_few_draws)
     == (not has_enough_draws(estimate, standards) or doubts.has(:too_few_draws))
+  claim result.warnings().has(:may_have_missed_events)
+    == ((may_have_missed_events and has_enough_draws(estimate, standards))
+      or doubts.has(:may_have_missed_events))
   claim every doubt in doubts { result.warnings().has(doubt) }
   claim (result is :reliable(_))
     == (has_enough_draws(estimate, standards)
@@ -125,8 +128,8 @@ spec fn has_enough_draws(estimate: Estimate, standards: Standards) -> Bool {
     and estimate.effective_draws >= (standards.min_effective_draws else standards.min_draws)
 }
 
-// Whether an answer is marked as having too few draws just when it should be, and has no other
-// warning that it doesn't deserve if nothing in it was sampled.
+// Whether an answer is marked as having too few draws just when it should be, and then not for
+// missed events too, and has no other warning that it doesn't deserve if nothing in it was sampled.
 pub spec fn is_fairly_judged(answer: Answer, is_sampled: Bool, standards: Standards) -> Bool {
   estimate = answer.even_if_unreliable()
   has_enough = has_enough_draws(estimate, standards)
@@ -134,6 +137,7 @@ pub spec fn is_fairly_judged(answer: Answer, is_sampled: Bool, standards: Standa
 
   min(1, estimate.draws) <= estimate.effective_draws <= estimate.draws
     and (answer is :unreliable(_, warnings) and warnings.has(:too_few_draws)) == not has_enough
+    and (has_enough or not answer.warnings().has(:may_have_missed_events))
     and if not is_sampled {
       estimate.effective_draws == estimate.draws
         and (answer is :reliable(_)) == (has_enough and fits)

@@ -43,6 +43,10 @@ pub fn divide(
       )
   }
 
+  claim if result is some(answer) and answer.warnings().has(:may_have_missed_events) {
+    is_fragile_at(answer.even_if_unreliable().value)
+  }
+
   above = numerator.estimate(standards)
   below = denominator.estimate(standards)
   if below.value == 0.0 { return none }
