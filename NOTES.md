@@ -1,7 +1,11 @@
 # Notes
 
 ## Open questions
-None.
+- **Should the check on a ratio's own error cover averages and sums too?** It's only made for two
+  labels' counts, since the imagined event has no value. So a success rate that's asked for as an
+  average of ones and zeros is a reliable 0.999995 for 200 successes at 1 in 1000 and one certain
+  failure, even with those odds declared. Imagining a value of 0 would catch that. For now, README.md
+  says to use a ratio of counts.
 
 ## Rules that must always hold
 1. If nothing was sampled away, my whole-number totals are exact, however large, and their error is

@@ -8,22 +8,23 @@ import you/sampled { Event, Odds, Tally }
 
 fn main() {
   var tally = Tally.new()
-  for label in ["request", "query"] { tally.declare_sampled(label) }
   tally.declare_denominator("request")
 
   // An ordinary trace gets through two samplers, and is kept or dropped as a whole.
   ordinary = Odds.one_in(50).then(Odds.one_in(20))
+  tally.declare_default_longest_odds(ordinary)
   for ms in 1..=100 {
     query = Event { labels: ["query"], value: :whole(ms) }
     tally.add_bundle([Event { labels: ["request"] }, query, query], ordinary)
   }
 
   // Every failure is kept.
-  for _ in 0..40 { tally.add(Event { labels: ["request", "failed"] }, Odds.certain()) }
+  tally.declare_longest_odds("failed", Odds.certain())
+  for _ in 0..40 { tally.add(Event { labels: ["request", "failed", "pay"] }, Odds.certain()) }
 
   Console.print("requests: {tally.count("request")}")
   Console.print("failures: {tally.count("failed")}")
-  Console.print("exports: {tally.count("export")}")
+  Console.print("payments: {tally.count("pay")}")
   if tally.average("query") is some(mean) { Console.print("ms per query: {mean}") }
   if tally.ratio(:count("failed"), :count("request")) is some(:reliable(rate)) {
     Console.print("failure rate: likely under {rate.high.to_fixed(5)}")
@@ -33,7 +34,7 @@ fn main() {
 ```text
 requests: 100040 (80450 to 119630)
 failures: exactly 40
-exports: 0 [unreliable: too few draws]
+payments: 40 [unreliable: too few draws]
 ms per query: 50.5 (44.8 to 56.2)
 failure rate: likely under 0.00048
 ```
@@ -46,8 +47,12 @@ demo/main.stet samples a made-up day of traffic, and prints the estimates beside
 | `odds.then(next)` | Gives the odds of getting through both stages. |
 | `tally.add(event, odds)` | Records an event that was kept by itself. |
 | `tally.add_bundle(events, odds)` | Records events that one decision kept together, as one draw. Like `add`, it fails if a value isn't finite. |
-| `tally.declare_sampled(label)` | Says that some of a label's events are sampled. **Without it, a spell in which all of those were dropped looks like an exact total of the rest.** Declare every such label, such as each route. |
+| `tally.declare_default_longest_odds(odds)` | Gives the longest odds in use, over all stages, for every label that has none of its own, including those not yet seen. **With nothing declared, a spell in which all of a label's sampled events were dropped looks like an exact total of the rest.** |
+| `tally.declare_longest_odds(label, odds)` | Gives one label its own longest odds. Certain odds say that it's always kept, so that failures stay exact. |
+| `tally.declare_sampled(label)` | Says that some of a label's events are sampled, without giving their odds. Its totals are then never exact, even if it's also declared certain. |
 | `tally.declare_denominator(label)` | Lets other labels be divided by this one. Call it before the label's first event. |
+
+Longest odds can be declared at any time, and apply to every answer after that. Of two for the same label, or two for the tally, the longer stand. A label whose longest odds aren't certain is treated as declared sampled. Each event is still recorded at the odds that it comes with, even if they're longer than was declared.
 
 An event has any number of `labels`, and a `value` that's `:whole(n)` or `:real(x)`, or 0 if it's left out. If events are also thinned one by one within a bundle, give each its `own_odds` for that stage alone.
 
@@ -65,20 +70,23 @@ An answer is `:reliable(estimate)` or `:unreliable(estimate, warnings)`, and `ev
 | `:denominator_near_zero` | The range of a ratio's denominator includes zero. |
 | `:no_spread` | Every sampled draw gave the answer's own ratio, or so nearly that the error is under a trillionth of it. Such a sample can't show the error. |
 | `:overflow` | The estimate or its variance is too large for a float. |
+| `:may_have_missed_events` | One more event, kept by itself at a label's longest odds, would leave that label's count with too few effective draws. It's left off an answer that already has too few draws. |
 
 If anything in a total was sampled, its draws are only the bundles that add to its error. Its effective draws say how many equal draws those are worth. So 5,000 events kept at 99 in 100 and one kept at 1 in 1000 are 5,001 draws, but 1 effective draw. Uneven values also take more draws: an average needs about 100 if they're bell-shaped, 300 if they're exponential, and thousands if they have a long tail.
 
 An average or a ratio has too few draws, or is dominated, if either of its totals is. It also has too few if its own error comes from too few, as the rate of 199 successes in 200 does.
 
+`:may_have_missed_events` only concerns labels whose longest odds are declared and aren't certain. It marks the label's count, sum and average, and any ratio that uses the label. A ratio of two labels' counts also gets it if one more such event, with only the denominator's label, would leave the ratio's own error with too few effective draws. That catches a success rate whose sampled failures were all dropped. The imagined event changes no number in any answer.
+
 To change the defaults, write `Tally.new(Standards { confidence: 0.99, min_draws: 100, max_heavy_share: 0.1 })`.
 
-The minimum for effective draws is `min_draws` too, unless you give `min_effective_draws`. Each has to be at least 2. `Standards { min_effective_draws: 10 }` marks fewer averages of skewed values, such as latencies, and still asks for 30 draws. **But lowering it lets a reliable answer's error rest on only that many.** Such a range is often too narrow, most of all when the sample missed a long tail, so it holds the truth less often than it should.
+The minimum for effective draws is `min_draws` too, unless you give `min_effective_draws`. Each has to be at least 2. `Standards { min_effective_draws: 10 }` marks fewer averages of skewed values, such as latencies, and still asks for 30 draws. **But lowering it lets a reliable answer's error rest on only that many.** Such a range is often too narrow, most of all when the sample missed a long tail, so it holds the truth less often than it should. `:may_have_missed_events` goes by the same minimum, so it's given less often too.
 
 ## Method and cost
 Totals use the Horvitz–Thompson estimator, which assumes that each decision to keep something was independent of the others. Ranges use the normal approximation, at 95% by default, and a ratio's error is first-order. Effective draws are (Σv)² / Σv², where v is the variance that each draw adds (Welch–Satterthwaite).
 
 In these cases a range holds the truth less often than it should, even if the answer is called reliable:
-- **The sample missed a whole kind of event,** such as a rare, huge value, or all of a label's events that had long odds. `declare_sampled` only catches that if the label's other events were certain.
+- **The sample missed a whole kind of event,** such as all of a label's events that had long odds. Declaring those odds guards against that, while `declare_sampled` only catches it if the label's other events were certain. **But declared odds can't foresee a dropped huge value or a large bundle,** or a value that's unlike all that were kept. So ask for a success rate as a ratio of counts, and not as an average of ones and zeros.
 - A ratio's denominator is a sum of gains and losses, and is within a few standard errors of zero.
 - The odds are so near to certain that less than one event is likely to have been dropped.
 
@@ -86,17 +94,20 @@ A tally keeps no events. It takes under 1 KB for each label, and about 600 bytes
 
 ## What's proved
 For any calls in any order, including those that are refused (proved.stet). Here "sampled" goes by the odds that the tally was given, since it can't see what was dropped.
-- If nothing was sampled or declared as sampled, each count and each sum of `:whole` values is exact, with zero error. Once a label has been recorded, that holds for it however other labels are sampled.
+- If nothing was sampled or declared as sampled, each count and each sum of `:whole` values is exact, with zero error. Once a label has been recorded, or declared certain, that holds for it however other labels are sampled.
+- A label whose longest odds aren't certain is never exact. Declaring odds changes no answer's value or standard error.
 - A total's `exact`, if it has one, is the true total of what was recorded, and includes no sampled event. Its `value`, `low` and `high` are the nearest float to that.
 - No count, sum, average or ratio takes a bundle as more than one draw.
 - An unsampled total has a draw for every bundle with its label. A sampled count has one for just those in which the label was sampled. So does a sampled sum of `:whole` values that have no odds of their own, except where they add up to zero. An average or a ratio has the draws of whichever total has fewer.
 - An answer is marked as having too few draws if, and only if, its draws or its effective draws are under their minimum. Its effective draws are never more than its draws, and equal them if nothing in it was sampled.
+- An answer never has `:may_have_missed_events` if it has too few draws, or if none of its labels has longest odds that aren't certain.
 - An unsampled answer with enough draws is reliable, unless its range isn't finite.
 - Events are refused just when a value isn't finite, and a ratio just when it's over another label that wasn't declared in time. A refused call leaves the tally as it was.
 
 The proofs stop at floating-point arithmetic, so the rest is only tested:
 - **How many effective draws a sampled answer has, and so whether it's called reliable.** The proofs only put them between 1 and its draws. Tests check both sides of the minimum, on uneven odds and values, rare failures and extreme sizes.
-- Values, errors, ranges, draws, effective draws and warnings are compared with a plain textbook version, under five sets of standards. That includes the draws of other sums, and when a ratio is none.
+- **That `:may_have_missed_events` is given just when it should be,** and which of two uncertain odds is the longer. Simulations also check that counts and rates are seldom both reliable and wrong when few events are kept at the longest odds.
+- Values, errors, ranges, draws, effective draws and warnings are compared with a plain textbook version, under five sets of standards, with and without declared odds. That includes the draws of other sums, and when a ratio is none.
 - That sums and their variances are unbiased is checked over every possible sample of a small population, and that 95% ranges hold the truth about that often, by simulation.
 - That rounding doesn't build up is checked on long runs of draws at uneven odds, and on large whole numbers that cancel.
 - Overflow, the scale of each kind of odds, whether a `probability` is certain, printing, and telling whether a `:real` is whole, have example tests.

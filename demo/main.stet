@@ -45,12 +45,11 @@ fn main() {
   var rng = random.new(7), truth = Tally.new(), sample = Tally.new()
   truth.declare_denominator("request")
   sample.declare_denominator("request")
-  for label in ["request", "query", "/search", "/checkout", "/export"] {
-    sample.declare_sampled(label)
-  }
 
   // The service keeps one ordinary trace in 50, and its collector keeps one in 20 of those.
   ordinary = Odds.one_in(50).then(Odds.one_in(20))
+  sample.declare_default_longest_odds(ordinary)
+  sample.declare_longest_odds("failed", Odds.certain())
   for _ in 0..300_000 {
     request = make_request(edit rng)
     events = events_of(request)
