@@ -62,6 +62,7 @@ pub fn Amount.kept_at(self, odds: Odds) -> Amount {
   }
 }
 
+// It stops being exact, and keeps the very same value.
 pub fn Amount.as_sampled(self) -> Amount {
   Amount { ..self, scaled_up: FineSum.of(@scaled()), exact: none, is_sampled: true }
 }
