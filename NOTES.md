@@ -1,11 +1,10 @@
 # Notes
 
 ## Open questions
-- **Should the check on a ratio's own error cover averages and sums too?** It's only made for two
-  labels' counts, since the imagined event has no value. So a success rate that's asked for as an
-  average of ones and zeros is a reliable 0.999995 for 200 successes at 1 in 1000 and one certain
-  failure, even with those odds declared. Imagining a value of 0 would catch that. For now, README.md
-  says to use a ratio of counts.
+- **Should recording refuse an event that no longer fits, as merging does?** It panics if a label
+  already has 2^63 - 1 draws, or if its exact total would pass 128 bits. Only merging the same events
+  over and over gets that far. Refusing would give `add` and `add_bundle` a second kind of failure,
+  which could break today's callers, so I left them as they are.
 
 ## Rules that must always hold
 1. If nothing was sampled away, my whole-number totals are exact, however large, and their error is
@@ -22,6 +21,16 @@
 8. An exact total with enough draws is never called unreliable.
 9. A label whose longest odds aren't certain is never called exact.
 10. Declaring odds never changes an estimate's value or standard error.
+11. A merged tally answers as one tally would that had the receiver's standards, the combined
+    declarations and all the events of both. Exact totals and numbers of draws are the same, and the
+    rest, warnings included, differs only by rounding.
+12. Under the same standards, the order and grouping of merges change no answer, apart from rounding.
+13. Saving and loading changes no answer, even after further calls.
+14. Loading refuses bytes that are empty, cut short, followed by more, changed in any one byte, not
+    a saved tally, or of an unknown version. No bytes crash it.
+15. A merge's time and a saved tally's size depend on the labels, and not on the number of events.
+
+All of these hold for merged and loaded tallies too.
 
 ## Other rules
 - A label that's listed twice on one event counts once.
@@ -43,3 +52,7 @@
   have just one of its labels and are millions of times smaller than the rest.
 - A printed estimate has enough decimal places to show two digits of its error. If that would take
   over 100, it's printed with an exponent.
+- A total of whole numbers that were all certain has to fit in a merge even if its label is declared
+  sampled, so that it's no longer called exact.
+- A sum that has overflowed a float stays that way. So with huge values of both signs, whether it
+  overflows can depend on the order of merges, as it does on the order of events.
