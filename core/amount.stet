@@ -67,6 +67,13 @@ pub fn Amount.as_sampled(self) -> Amount {
   Amount { ..self, scaled_up: FineSum.of(@scaled()), exact: none, is_sampled: true }
 }
 
+// Whether the exact total of the two would fit, if they have one.
+pub fn Amount.has_room_for(self, other: Amount) -> Bool {
+  ours = @exact else return true
+  theirs = other.exact else return true
+  ours.checked_add(theirs) is not none
+}
+
 pub fn Amount.plus(self, other: Amount) -> Amount {
   Amount {
     unscaled: @unscaled.plus(other.unscaled),

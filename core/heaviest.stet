@@ -14,4 +14,8 @@ pub fn Heaviest.offer(edit self, size: F64) {
   }
 }
 
+pub fn Heaviest.merge(edit self, other: Heaviest) {
+  for size in other.sizes { @offer(size) }
+}
+
 pub fn Heaviest.sum(self) -> F64 { @sizes.sum() }

@@ -31,6 +31,22 @@ pub fn Total.add_draw(edit self, draw: Amount) {
   if draw.is_sampled { @heaviest.offer(draw.added_by_scaling().abs()) }
 }
 
+// Whether the draws of the two would fit, and their exact total too.
+pub fn Total.has_room_for(self, other: Total) -> Bool {
+  @bundles.checked_add(other.bundles) is not none and @amount.has_room_for(other.amount)
+}
+
+// Adds all of another total's draws.
+pub fn Total.merge(edit self, other: Total) {
+  require @has_room_for(other)
+
+  @amount = @amount.plus(other.amount)
+  @bundles += other.bundles
+  @uncertain_bundles += other.uncertain_bundles
+  @squared_variances += other.squared_variances
+  if other.amount.is_sampled { @heaviest.merge(other.heaviest) }
+}
+
 // The same total, for a label that may have had events dropped.
 pub fn Total.as_sampled(self) -> Total { Total { ..self, amount: @amount.as_sampled() } }
 
