@@ -27,3 +27,27 @@ test "odds just short of certain are longer than certain" {
   for odds in [Odds.certain(), nearly, Odds.certain()] { longest.declare("pay", odds) }
   expect longest.of("pay")?.is_certain() == false
 }
+
+fn declared(for_pay: Int?, by_default: Int?) -> LongestOdds {
+  var longest = LongestOdds.new()
+  if for_pay is some(one_in) { longest.declare("pay", Odds.one_in(one_in)) }
+  if by_default is some(one_in) { longest.declare_default(Odds.one_in(one_in)) }
+  longest
+}
+
+test "a merge gives a label the longer of the odds that apply to it in each, either way round" {
+  for (first, second, expected) in [
+    (declared(none, none), declared(none, none), declared(none, none)),
+    (declared(none, 10), declared(none, 100), declared(none, 100)),
+    (declared(1, 1000), declared(none, none), declared(1, 1000)),
+    (declared(1, 1000), declared(none, 100), declared(100, 1000)),
+    (declared(1, 1000), declared(1, 100), declared(1, 1000)),
+    (declared(5, none), declared(none, 2), declared(5, 2)),
+    (declared(5, none), declared(7, 100), declared(7, 100)),
+  ] {
+    var one_way = copy first, other_way = copy second
+    one_way.merge(second)
+    other_way.merge(first)
+    expect one_way == expected and other_way == expected
+  }
+}
