@@ -15,7 +15,8 @@ pub type Scatter {
   // The sums of the squares of the variances that the draws add to each total by itself.
   x_squares: FineSum = FineSum.of(0.0),
   y_squares: FineSum = FineSum.of(0.0),
-  draws: Int = 0,
+  // This only bounds what rounding has lost. As a float, it can't overflow partway through a merge.
+  draws: F64 = 0.0,
 }
 
 // A float can't hold the square of anything much smaller.
@@ -36,7 +37,22 @@ pub fn Scatter.add_draw(edit self, draw: Spread) {
 
   @x_squares.add(FineSum.of(draw.xx.rounded * draw.xx.rounded))
   @y_squares.add(FineSum.of(draw.yy.rounded * draw.yy.rounded))
-  @draws += 1
+  @draws += 1.0
+}
+
+// Adds all of another's draws.
+pub fn Scatter.merge(edit self, other: Scatter) {
+  old_center = @center()
+  @spread.merge(other.spread)
+  center = @center()
+
+  ours = moved(@quartic, center - old_center)
+  theirs = moved(other.quartic, center - other.center())
+  for power in 0..5 { @quartic[power] = ours[power] + theirs[power] }
+
+  @x_squares.add(other.x_squares)
+  @y_squares.add(other.y_squares)
+  @draws += other.draws
 }
 
 // For two totals that have all of their draws in common.
@@ -67,8 +83,8 @@ pub fn Scatter.variance_with_unpaired(
 
 // Squares that are too small would pass a few draws off as many. So this adds what rounding may
 // have lost, up to what a single draw with all of the unpaired variance would give.
-fn unpaired_squares(all: FineSum, paired: FineSum, draws: Int, unpaired_variance: F64) -> F64 {
-  most_lost = F64(draws) * F64.epsilon() * F64.epsilon() * all.rounded
+fn unpaired_squares(all: FineSum, paired: FineSum, draws: F64, unpaired_variance: F64) -> F64 {
+  most_lost = draws * F64.epsilon() * F64.epsilon() * all.rounded
   min(all.without(paired) + most_lost, unpaired_variance * unpaired_variance)
 }
 
