@@ -65,6 +65,16 @@ Undeclared is Shown {
   }
 }
 
+// After a merge, this label's number of draws wouldn't fit in an Int, or its exact total in an
+// i128.
+pub data TooLarge { label: Text }
+
+TooLarge is Shown {
+  fn text(self) -> Text {
+    "{@label} would have too many draws, or too large an exact total"
+  }
+}
+
 pub fn Tally.new(standards: Standards = Standards {}) -> Tally { Tally { standards } }
 
 // Lets `ratio` divide other labels' totals by this label's. It has to come before the label's first
@@ -152,6 +162,31 @@ pub fn Tally.add_bundle(edit self, events: [Event], odds: Odds) fails NotFinite 
     totals.count.add_draw(subtotal.count.kept_at(odds))
     totals.sum.add_draw(subtotal.sum.kept_at(odds))
   }
+}
+
+// Takes in all of another tally's events and declarations, and keeps its own standards. The two
+// have to cover separate decisions to keep events, which it can't check.
+pub fn Tally.merge(edit self, other: Tally) fails TooLarge {
+  for label, _ in other.by_label {
+    if not @has_room_for(other, label) { fail TooLarge { label } }
+  }
+
+  // This goes by the labels that each had recorded, so it comes before they're combined.
+  @pairs.merge(other.pairs, label => @by_label.has(label), label => other.by_label.has(label))
+  @longest_odds.merge(other.longest_odds)
+  @declared_sampled.add_all(other.declared_sampled)
+  if other.has_seen_sampling { @has_seen_sampling = true }
+  for label, theirs in other.by_label {
+    edit totals = @by_label.get_or_insert_by(label, () => LabelTotals {})
+    totals.count.merge(theirs.count)
+    totals.sum.merge(theirs.sum)
+  }
+}
+
+fn Tally.has_room_for(self, other: Tally, label: Str) -> Bool {
+  ours = @by_label.get(label) else return true
+  theirs = other.by_label.get(label) else return true
+  ours.count.has_room_for(theirs.count) and ours.sum.has_room_for(theirs.sum)
 }
 
 // Returns the labels in the order that they first arrived.

@@ -79,7 +79,7 @@ pub fn Amount.plus(self, other: Amount) -> Amount {
     unscaled: @unscaled.plus(other.unscaled),
     scaled_up: @scaled_up.plus(other.scaled_up),
     variance: @variance + other.variance,
-    // It would take 2^64 events to overflow this.
+    // It takes 2^64 events to overflow this, which only merges can gather.
     exact: if @exact is some(ours) and other.exact is some(theirs) { ours + theirs } else { none },
     is_sampled: @is_sampled or other.is_sampled,
     has_error: @has_error or other.has_error,

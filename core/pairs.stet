@@ -67,6 +67,43 @@ fn Between.add_draw(edit self, draw: Spreads) {
   }
 }
 
+// A label stops being a denominator if either side recorded it without declaring it, since that
+// side can't say which labels were sampled with it.
+pub fn Pairs.merge(
+  edit self,
+  other: Pairs,
+  has_recorded: fn(Str) -> Bool,
+  other_has_recorded: fn(Str) -> Bool,
+) {
+  for label, within in other.within_label {
+    @within_label.get_or_insert_by(label, () => Within {}).merge(within)
+  }
+
+  @by_denominator.retain((label, _) => other.is_denominator(label) or not other_has_recorded(label))
+  for denominator, theirs in other.by_denominator {
+    if has_recorded(denominator) and not @is_denominator(denominator) { continue }
+
+    edit ours = @by_denominator.get_or_insert(denominator, Map())
+    for label, between in theirs {
+      ours.get_or_insert_by(label, () => Between {}).merge(between)
+    }
+  }
+}
+
+fn Within.merge(edit self, other: Within) {
+  for above in Measure.all {
+    @by_numerator[Int(above)].merge(other.by_numerator[Int(above)])
+  }
+}
+
+fn Between.merge(edit self, other: Between) {
+  for above in Measure.all {
+    for below in Measure.all {
+      @by_measures[Int(above)][Int(below)].merge(other.by_measures[Int(above)][Int(below)])
+    }
+  }
+}
+
 // Whether it knows how the totals of these two labels move together.
 pub fn Pairs.follows(self, numerator: Str, denominator: Str) -> Bool {
   numerator == denominator or @is_denominator(denominator)

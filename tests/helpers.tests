@@ -9,6 +9,13 @@ pub fn add_many(edit tally: Tally, times: Int, repeated: Event, one_in: Int) {
   for _ in 0..times { tally.add(repeated, Odds.one_in(one_in)) }
 }
 
+// The first of them, once it has taken in the rest.
+pub fn merged(tallies: [Tally]) -> Tally {
+  var receiver = tallies[0]
+  for other in tallies[1..] { receiver.merge(other) }
+  receiver
+}
+
 pub fn is_close(actual: F64, expected: F64) -> Bool {
   (actual - expected).abs() <= 1e-9 * max(1.0, expected.abs())
 }
