@@ -187,12 +187,13 @@ fn expect_matches(estimate: Estimate, value: F64, variance: F64) {
 }
 
 fn expect_total_matches(
+  tally: Tally,
   bundles: [Bundle],
   declared: [Declaration],
   question: Question,
   caller: Caller,
 ) {
-  answer = question.ask(tally_of(bundles, caller, declared))
+  answer = question.ask(tally)
   estimate = answer.even_if_unreliable()
   total = model_total(bundles, question)
   expect_matches(estimate, total, model_variance(bundles, row => question.of(row)))
@@ -214,13 +215,14 @@ fn expect_total_matches(
 }
 
 fn expect_ratio_matches(
+  tally: Tally,
   bundles: [Bundle],
   declared: [Declaration],
   above: Question,
   below: Question,
   caller: Caller,
 ) {
-  found = tally_of(bundles, caller, declared).ratio(above.quantity(), below.quantity())
+  found = tally.ratio(above.quantity(), below.quantity())
   denominator = model_total(bundles, below)
   expect (found is none) == (denominator == 0.0)
   answer = found else return
@@ -278,8 +280,8 @@ test "counts and sums match the model" (
   question: Question,
   caller: Caller,
 ) {
-  expect_total_matches(bundles, [], question, caller)
-  expect_total_matches(bundles, declared, question, caller)
+  expect_total_matches(tally_of(bundles, caller), bundles, [], question, caller)
+  expect_total_matches(tally_of(bundles, caller, declared), bundles, declared, question, caller)
 }
 
 test "ratios match the model" (
@@ -289,8 +291,8 @@ test "ratios match the model" (
   below: Question,
   caller: Caller,
 ) {
-  expect_ratio_matches(bundles, [], above, below, caller)
-  expect_ratio_matches(bundles, declared, above, below, caller)
+  expect_ratio_matches(tally_of(bundles, caller), bundles, [], above, below, caller)
+  expect_ratio_matches(tally_of(bundles, caller, declared), bundles, declared, above, below, caller)
 }
 
 // Generated bundles seldom share an error evenly enough to reach a minimum, so these are more
@@ -313,6 +315,16 @@ fn any_declaration(edit rng: random.Rng) -> Declaration {
   }
 }
 
+fn expect_all_match(tally: Tally, bundles: [Bundle], declared: [Declaration], caller: Caller) {
+  questions = Label.all.flat_map(label => [false, true].map(is_sum => Question { label, is_sum }))
+  for above in questions {
+    expect_total_matches(tally, bundles, declared, above, caller)
+    for below in questions {
+      expect_ratio_matches(tally, bundles, declared, above, below, caller)
+    }
+  }
+}
+
 test "every question matches the model on bundles that are alike" {
   seed = each(0..24)
   var rng = random.new(u64(seed))
@@ -320,13 +332,7 @@ test "every question matches the model on bundles that are alike" {
     List.filled_by(4 + 2 * seed, _ => similar_bundle(edit rng, if seed % 2 == 0 { 5 } else { -12 }))
   caller = each(Caller.all)
   declared = List.filled_by(each(0, 3), _ => any_declaration(edit rng))
-  questions = Label.all.flat_map(label => [false, true].map(is_sum => Question { label, is_sum }))
-  for above in questions {
-    expect_total_matches(bundles, declared, above, caller)
-    for below in questions {
-      expect_ratio_matches(bundles, declared, above, below, caller)
-    }
-  }
+  expect_all_match(tally_of(bundles, caller, declared), bundles, declared, caller)
 }
 
 test "a count rests on its sampled bundles, or on all of them if none was sampled" (
@@ -339,4 +345,55 @@ test "a count rests on its sampled bundles, or on all of them if none was sample
 
   draws = tally_of(bundles).count("a").even_if_unreliable().draws
   expect draws == if uncertain > 0 { uncertain } else { labeled }
+}
+
+// What one tally was told. For a merged one, that's all the events and the combined declarations.
+data Host { bundles: List<Bundle>, declared: List<Declaration>, caller: Caller }
+
+fn model_merge(receiver: Host, other: Host) -> Host {
+  both = receiver.declared + other.declared
+  var declared = both.filter(declaration => declaration.label is none)
+  for label in Label.all {
+    if not both.any(declaration => declaration.label == label) { continue }
+    for host in [receiver, other] {
+      if model_longest(host.declared, label) is some(longest) {
+        declared.push(Declaration { ..longest, label })
+      }
+    }
+  }
+
+  Host { bundles: receiver.bundles + other.bundles, declared, caller: receiver.caller }
+}
+
+// Merges them in a random order and grouping, and compares every answer after each merge.
+fn expect_merges_match(take hosts: List<Host>, edit rng: random.Rng) {
+  var tallies = hosts.map(host => tally_of(host.bundles, host.caller, host.declared))
+  while hosts.size > 1 {
+    from = rng.below(hosts.size)
+    (other_host, other) = (hosts.remove(from), tallies.remove(from))
+    to = rng.below(hosts.size)
+    hosts[to] = model_merge(hosts[to], other_host)
+    tallies[to].merge(other)
+    expect_all_match(tallies[to], hosts[to].bundles, hosts[to].declared, hosts[to].caller)
+  }
+}
+
+test "merged tallies match the model, in any order and grouping" (hosts: [Host; 4], seed: u64) {
+  var rng = random.new(seed)
+  expect_merges_match(hosts.map(host => host), edit rng)
+}
+
+test "merged tallies match the model on bundles that are alike" {
+  seed = each(0..48)
+  var rng = random.new(u64(seed))
+  hosts = List.filled_by(5, _ => Host {
+    bundles: List.filled_by(
+      rng.below(16),
+      _ => similar_bundle(edit rng, if seed % 2 == 0 { 5 } else { -12 }),
+    ),
+    declared: List.filled_by(rng.below(2), _ => any_declaration(edit rng)),
+    caller: Caller.all[rng.below(Caller.all.size)],
+  })
+
+  expect_merges_match(hosts, edit rng)
 }

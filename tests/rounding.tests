@@ -1,8 +1,8 @@
 // Rounding mustn't build up until it changes an answer, its error or its warnings.
 
 import random
-import sampled { Event, Odds, Standards, Tally }
-import ./helpers { add_many, event }
+import sampled { Event, Odds, Standards, Tally, Warning }
+import ./helpers { add_many, event, merged }
 
 test "many light draws after a few heavy ones don't give equal values a spread" {
   var tally = Tally.new()
@@ -138,4 +138,57 @@ test "moving any whole amount between events that share their fate changes no an
 
   expect shifted.sum("a") == plain.sum("a")
   expect shifted.average("a") == plain.average("a")
+}
+
+fn tally_of_run(run: Run, offset: Int) -> Tally {
+  var tally = Tally.new()
+  tally.declare_denominator("request")
+  timed = Event { labels: ["request", "time"], value: :whole(offset + run.value) }
+  for _ in 0..run.times { tally.add(timed, Odds.probability(run.chance)) }
+  tally
+}
+
+test "a mean's error is as right when each run was a tally of its own" (seed: u64) {
+  var rng = random.new(seed)
+  runs = List.filled_by(2 + rng.below(3), _ => random_run(edit rng))
+  offset = Int.pow(10, rng.below(13)) * (if rng.chance(0.5) { 1 } else { -1 })
+  tally = merged(runs.map(run => tally_of_run(run, offset)))
+
+  expected = error_of_mean(runs)
+  allowance = 1e-9 * expected + 4.0 * F64.epsilon() * F64(offset.abs() + 100)
+  for found in [tally.average("time"), tally.ratio(:sum("time"), :count("request"))] {
+    expect found is some(mean)
+      and mean.even_if_unreliable().standard_error.is_near(expected, allowance)
+  }
+}
+
+test "many light merges neither give equal values a spread, nor hide the one that differs" {
+  now = 1_800_000_000_000
+  var tally = tally_of_run(Run { times: 39, value: 0, chance: 1e-5 }, now)
+  (value, warning) = each((0, Warning.no_spread), (100, Warning.too_few_draws))
+  tally.merge(tally_of_run(Run { times: 1, value, chance: 1e-5 }, now))
+  light = tally_of_run(Run { times: 3, value: 0, chance: 0.9 }, now)
+  for _ in 0..100_000 { tally.merge(light) }
+  for found in [tally.average("time"), tally.ratio(:sum("time"), :count("request"))] {
+    expect found?.warnings() == [warning]
+  }
+}
+
+test "a host's one small failure is noticed beside other hosts' successes of any size" {
+  size = Int.pow(10, each(0..=9))
+  var fleet = Tally.new()
+  for n in 0..200 {
+    var host = Tally.new()
+    for label in ["request", "succeeded"] { host.declare_denominator(label) }
+    host.add(
+      Event { labels: ["request", "succeeded"], value: :whole(size + n % 2) },
+      Odds.one_in(3),
+    )
+    if n == 50 { host.add(event("request"), Odds.one_in(3)) }
+    fleet.merge(host)
+  }
+
+  (above, below) = each(("succeeded", "request"), ("request", "succeeded"))
+  expect fleet.ratio(:sum(above), :sum(below)) is some(:unreliable(share, [:too_few_draws]))
+    and share.effective_draws == 1
 }
