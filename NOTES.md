@@ -56,3 +56,7 @@ All of these hold for merged and loaded tallies too.
   sampled, so that it's no longer called exact.
 - A sum that has overflowed a float stays that way. So with huge values of both signs, whether it
   overflows can depend on the order of merges, as it does on the order of events.
+- A saved number of draws or exact total takes only the bytes that it needs, so a label's size grows
+  by at most about 70 bytes as they do.
+- Bytes whose signature, version or stated size was changed are refused for what they then seem to
+  be, such as cut short, and not as damaged.

@@ -7,8 +7,10 @@
 
 pub module
 
+import bytes { Bytes }
 import ./core/answer { is_fairly_judged, judge }
 import ./core/bundle { is_sampled, subtotals_by_label }
+import ./core/envelope
 import ./core/event as event_types
 import ./core/longest_odds { LongestOdds }
 import ./core/meaning {
@@ -36,6 +38,7 @@ pub type HeavyShare = standards_types.HeavyShare
 pub type Answer = answer.Answer
 pub type Estimate = answer.Estimate
 pub type Warning = answer.Warning
+pub type BadBytes = envelope.BadBytes
 
 // Running totals for each label. It keeps no events, so its size depends only on the labels.
 pub type Tally {
@@ -48,6 +51,11 @@ pub type Tally {
 }
 
 type LabelTotals { count: Total = Total.new(), sum: Total = Total.new() }
+
+// These are private, so that callers can only get bytes that have a version and a checksum. If any
+// type in a Tally changes, so must the version in core/envelope.stet.
+Tally is Bytes
+LabelTotals is Bytes
 
 // The event at this position in its bundle has a value that's infinite or not a number.
 pub data NotFinite { position: Int }
@@ -187,6 +195,14 @@ fn Tally.has_room_for(self, other: Tally, label: Str) -> Bool {
   ours = @by_label.get(label) else return true
   theirs = other.by_label.get(label) else return true
   ours.count.has_room_for(theirs.count) and ours.sum.has_room_for(theirs.sum)
+}
+
+// Returns bytes from which `load` makes the very same tally, in any process.
+pub fn Tally.save(self) -> List<u8> { envelope.wrap(bytes.encode(self)) }
+
+// Reads what `save` returned. It notices damage, but not a forgery.
+pub fn Tally.load(saved: [u8]) -> Tally fails BadBytes {
+  bytes.try_decode<Tally>(envelope.unwrap(saved)) else fail :not_a_tally
 }
 
 // Returns the labels in the order that they first arrived.

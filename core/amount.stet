@@ -4,6 +4,7 @@
 // it, and `plus` joins amounts that were decided on separately. So a bundle is the sum of its
 // events, kept at the bundle's odds, and a label's total is the sum of its bundles.
 
+import bytes { Bytes }
 import ./event { Value }
 import ./fine_sum { FineSum }
 import ./odds { Odds }
@@ -22,6 +23,8 @@ pub type Amount {
   claim if @is_sampled { @exact is none }
   claim if @has_error { @is_sampled }
   claim if not @is_sampled { identical(@variance, 0.0) }
+
+pub Amount is Bytes
 
 pub fn Amount.zero() -> Amount { Amount {} }
 

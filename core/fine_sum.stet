@@ -1,7 +1,11 @@
 // A sum with twice a float's precision, so that the small terms are still there when the large ones
 // are taken out again.
 
+import bytes { Bytes }
+
 pub type FineSum { pub readonly rounded: F64, rounding: F64 }
+
+pub FineSum is Bytes
 
 pub fn FineSum.of(term: F64) -> FineSum { FineSum { rounded: term, rounding: 0.0 } }
 

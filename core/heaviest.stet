@@ -1,9 +1,13 @@
 // Finds out whether a few draws dominate a total, without keeping all of its draws.
 
+import bytes { Bytes }
+
 const few = 5
 
 // The largest sizes that it has been offered, largest first.
 pub type Heaviest { sizes: [F64; few] }
+
+pub Heaviest is Bytes
 
 pub fn Heaviest.new() -> Heaviest { Heaviest { sizes: [0.0; few] } }
 

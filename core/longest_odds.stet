@@ -1,12 +1,15 @@
 // The longest odds that the caller has declared to be in use. The recorded events can't show them,
 // since every event at those odds may have been dropped.
 
+import bytes { Bytes }
 import ./odds { Odds, longer }
 
 pub type LongestOdds {
   pub readonly by_label: Map<Text, Odds> = Map(),
   pub readonly for_tally: Odds? = none,
 }
+
+pub LongestOdds is Bytes
 
 pub fn LongestOdds.new() -> LongestOdds { LongestOdds {} }
 

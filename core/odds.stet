@@ -1,8 +1,12 @@
 // The odds at which an event or a bundle was kept.
 
+import bytes { Bytes }
+
 // It holds the odds against, and not the scale, so that odds just short of certain don't round to
 // certain.
 pub type Odds { dropped_per_kept: F64 } where 0.0 <= dropped_per_kept <= F64.max_value()
+
+pub Odds is Bytes
 
 pub type BadOdds = not_a_chance | too_long
 

@@ -1,6 +1,7 @@
 // How totals move together. A ratio's error can't be worked out from the errors of its two totals,
 // since a draw that adds to both moves the ratio less than it moves either.
 
+import bytes { Bytes }
 import ./bundle { Subtotal, is_sampled }
 import ./decisions { Spreads, Thinning }
 import ./event { Event }
@@ -22,6 +23,10 @@ type Within { by_numerator: [Scatter; 2] = [Scatter.new(); 2] }
 
 // Each measure of a numerator's label, over each measure of a denominator's.
 type Between { by_measures: [[Scatter; 2]; 2] = [[Scatter.new(); 2]; 2] }
+
+pub Pairs is Bytes
+pub Within is Bytes
+pub Between is Bytes
 
 pub fn Pairs.new() -> Pairs { Pairs { within_label: Map(), by_denominator: Map() } }
 

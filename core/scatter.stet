@@ -4,6 +4,7 @@
 // A draw's variance is a quadratic in the ratio, so the sum of their squares is a quartic. That's
 // kept around the slope that fits best, for the same reason that a Spread is.
 
+import bytes { Bytes }
 import ./fine_sum { FineSum }
 import ./spread { Spread }
 import ./variance { Variance }
@@ -18,6 +19,8 @@ pub type Scatter {
   // This only bounds what rounding has lost. As a float, it can't overflow partway through a merge.
   draws: F64 = 0.0,
 }
+
+pub Scatter is Bytes
 
 // A float can't hold the square of anything much smaller.
 const least_to_square = 1e-150

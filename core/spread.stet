@@ -5,6 +5,7 @@
 // nearly cancel, and for values such as timestamps nothing but rounding is left. So this keeps the
 // slope that fits best and the squares around it, as Welford's method does for a mean.
 
+import bytes { Bytes }
 import ./fine_sum { FineSum }
 
 pub type Spread {
@@ -16,6 +17,8 @@ pub type Spread {
   // The weighted sum of (y - slope × x)².
   residual: F64 = 0.0,
 }
+
+pub Spread is Bytes
 
 pub fn Spread.new() -> Spread { Spread {} }
 

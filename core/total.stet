@@ -1,5 +1,6 @@
 // The running count or sum of one label.
 
+import bytes { Bytes }
 import ./amount { Amount }
 import ./answer { Estimate, Warning, estimate_around }
 import ./heaviest { Heaviest }
@@ -19,6 +20,8 @@ pub type Total {
 }
   claim 0 <= @uncertain_bundles <= @bundles
   claim @amount.is_sampled or @heaviest.sum() == 0.0
+
+pub Total is Bytes
 
 pub fn Total.new() -> Total { Total {} }
 

@@ -16,6 +16,8 @@ pub fn merged(tallies: [Tally]) -> Tally {
   receiver
 }
 
+pub fn reloaded(tally: Tally) -> Tally { Tally.load(tally.save()) }
+
 pub fn is_close(actual: F64, expected: F64) -> Bool {
   (actual - expected).abs() <= 1e-9 * max(1.0, expected.abs())
 }

@@ -1,5 +1,5 @@
 import sampled { Answer, Event, Odds, Standards, Tally, TooLarge, Undeclared }
-import ./helpers { add_many, event, merged }
+import ./helpers { add_many, event, merged, reloaded }
 
 const failure = Event { labels: ["request", "failed"] }
 
@@ -24,7 +24,8 @@ test "three tallies with too few draws are reliable together" {
     expect answer.warnings().has(:too_few_draws)
   }
 
-  fleet = merged([Tally.new(), host, host, host])
+  sent = each(host, reloaded(host))
+  fleet = merged([Tally.new(), sent, sent, sent])
   expect "{fleet.count("request")}" == "60036 (44862 to 75210)"
   expect "{fleet.count("failed")}" == "exactly 36"
   expect "{failure_rate(fleet)}" == "0.000600 (0.000448 to 0.000751)"
@@ -63,7 +64,7 @@ test "a bundle is still one draw after a merge" {
 
 test "a merged sum is exact past an Int, until a tally declares it sampled" {
   half = tally_with(20, event("bytes", Int.max_value()), one_in: 1)
-  var whole = merged([half, half])
+  var whole = reloaded(merged([half, half]))
   expect "{whole.sum("bytes")}" == "exactly 368934881474191032280"
 
   var quiet = Tally.new()
@@ -133,7 +134,7 @@ test "a merge is refused if the draws would no longer fit" {
 
   var receiver = copy full
   expect receiver.merge(full) fails TooLarge { label: "tick" }
-  expect receiver.count("tick") == full.count("tick")
+  expect receiver.save() == full.save()
 }
 
 test "merges can fill a label's draws to the very last" {
@@ -159,7 +160,7 @@ test "a merge is refused if an exact sum would no longer fit, and changes nothin
   other.declare_longest_odds("request", Odds.one_in(1000))
   other.add(event("debt", -1), Odds.certain())
   expect tally.merge(other) fails TooLarge { label: "debt" }
-  expect tally == deepest_debt()
+  expect tally == deepest_debt() and reloaded(tally) == tally
 }
 
 test "a sum that stops being exact in a merge doesn't have to fit" {

@@ -1,8 +1,9 @@
-// Three tallies record, declare and merge in any order. Each has to answer as one tally would that
-// had been told everything directly. model.tests covers how their longest odds combine.
+// Three tallies record, declare, merge and are reloaded, in any order. Each has to answer as one
+// tally would that had been told everything directly. model.tests covers how their longest odds
+// combine.
 
 import sampled { Answer, Event, Odds, Quantity, Standards, Tally }
-import ./helpers { is_close }
+import ./helpers { is_close, reloaded }
 
 type Label = a | b | c
 type Host = Int where 0 <= it <= 2
@@ -10,7 +11,12 @@ type OneIn = Int where 1 <= it <= 3
 data Row { labels: List<Label>, value: i8, one_in: OneIn }
 data Bundle { rows: List<Row>, one_in: OneIn }
 
-type Step = declare_denominator(Label) | declare_sampled(Label) | record(Bundle) | take_in(Host)
+type Step =
+  | declare_denominator(Label)
+  | declare_sampled(Label)
+  | record(Bundle)
+  | take_in(Host)
+  | reload
 
 // A merge can double the events that the model keeps.
 type Steps = List<(Host, Step)> where it.size <= 24
@@ -115,6 +121,7 @@ test "tallies answer as if they'd been told everything directly" (
         tallies[host].merge(copy tallies[other])
         told[host] = told[host].joined(told[other])
       }
+      :reload => tallies[host] = reloaded(tallies[host])
     }
 
     expect_answers_as_told(tallies[host], told[host], host)
