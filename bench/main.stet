@@ -1,4 +1,4 @@
-// Times the package on many events, on many labels and on one very large bundle.
+// Times the package on many events, on many labels, on one very large bundle and on roll-ups.
 
 import sampled { Event, Odds, Tally }
 
@@ -30,6 +30,21 @@ fn main() {
     reliable =
       tally.labels().count(label => tally.ratio(:sum(label), :sum("request")) is some(:reliable(_)))
     Console.print("{reliable} ratios are reliable")
+  })
+
+  var day = Tally.new()
+  timed("merging those labels into an empty tally", () => day.merge(tally))
+  timed("merging them again", () => day.merge(tally))
+
+  var saved = List<u8>()
+  timed("saving them", () => { saved = day.save() })
+  timed("loading those {saved.size.with_commas()} bytes", () => { day = Tally.load(saved) })
+
+  var minute = Tally.new()
+  minute.declare_denominator("request")
+  for n in 0..100 { minute.add(request(n, n), odds) }
+  timed("10,000 merges of 100 routes into those labels", () => {
+    for _ in 0..10_000 { day.merge(minute) }
   })
 }
 
