@@ -23,6 +23,8 @@ pub type Amount {
   claim if @is_sampled { @exact is none }
   claim if @has_error { @is_sampled }
   claim if not @is_sampled { identical(@variance, 0.0) }
+  // This says the same, in a way that loading can test.
+  claim if not @is_sampled { @variance.bits() == 0 }
 
 pub Amount is Bytes
 
