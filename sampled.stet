@@ -175,6 +175,26 @@ pub fn Tally.add_bundle(edit self, events: [Event], odds: Odds) fails NotFinite 
 // Takes in all of another tally's events and declarations, and keeps its own standards. The two
 // have to cover separate decisions to keep events, which it can't check.
 pub fn Tally.merge(edit self, other: Tally) fails TooLarge {
+  claim succeeds == every label: Text {
+    (old self).fits_with(other, label, :count) and (old self).fits_with(other, label, :sum)
+  }
+
+  claim if fails { identical(self, old self) }
+  claim identical(@standards, old @standards)
+  claim if succeeds {
+    @has_seen_sampling == (old @has_seen_sampling or other.has_seen_sampling)
+  }
+
+  claim if succeeds {
+    every label: Text { @has_declarations_of(old self, other, label) }
+  }
+
+  claim if succeeds {
+    every label: Text {
+      @has_total_of(old self, other, label, :count) and @has_total_of(old self, other, label, :sum)
+    }
+  }
+
   for label, _ in other.by_label {
     if not @has_room_for(other, label) { fail TooLarge { label } }
   }
@@ -185,6 +205,14 @@ pub fn Tally.merge(edit self, other: Tally) fails TooLarge {
   @declared_sampled.add_all(other.declared_sampled)
   if other.has_seen_sampling { @has_seen_sampling = true }
   for label, theirs in other.by_label {
+    invariant every each: Text {
+      if other.by_label.has(each) and not _rest.has(each) {
+        @has_total_of(old self, other, each, :count) and @has_total_of(old self, other, each, :sum)
+      } else {
+        identical(@by_label.get(each), (old @by_label).get(each))
+      }
+    }
+
     edit totals = @by_label.get_or_insert_by(label, () => LabelTotals {})
     totals.count.merge(theirs.count)
     totals.sum.merge(theirs.sum)
@@ -403,4 +431,49 @@ pub spec fn Tally.has_taken_in(
     and if was is some(earlier) and now is some(later) {
       later == earlier + whole_total(events, label, measure)
     }
+}
+
+// Whether one total's draws would fit in an Int after a merge, and its exact total in an i128.
+pub spec fn Tally.fits_with(self, other: Tally, label: Str, measure: Measure) -> Bool {
+  @bundles_in(label, measure) + other.bundles_in(label, measure) <= Int.max_value()
+    and if @exact_total(label, measure) is some(ours)
+        and other.exact_total(label, measure) is some(theirs) {
+          i128.min_value() <= ours + theirs <= i128.max_value()
+        }
+}
+
+// Whether one total is just those of two other tallies together.
+pub spec fn Tally.has_total_of(
+  self,
+  first: Tally,
+  second: Tally,
+  label: Str,
+  measure: Measure,
+) -> Bool {
+  ours = first.exact_total(label, measure)
+  theirs = second.exact_total(label, measure)
+  now = @exact_total(label, measure)
+
+  @has_recorded(label) == (first.has_recorded(label) or second.has_recorded(label))
+    and @bundles_in(label, measure)
+      == first.bundles_in(label, measure) + second.bundles_in(label, measure)
+    and @uncertain_bundles_in(label, measure)
+      == first.uncertain_bundles_in(label, measure) + second.uncertain_bundles_in(label, measure)
+    and @has_sampled_event(label, measure)
+      == (first.has_sampled_event(label, measure) or second.has_sampled_event(label, measure))
+    and (now is not none) == (ours is not none and theirs is not none)
+    and if ours is some(one) and theirs is some(another) and now is some(both) {
+      both == one + another
+    }
+}
+
+// Whether a label has the combined declarations of two other tallies.
+pub spec fn Tally.has_declarations_of(self, first: Tally, second: Tally, label: Str) -> Bool {
+  @declared_sampled.has(label)
+      == (first.declared_sampled.has(label) or second.declared_sampled.has(label))
+    and @longest_odds.combines(first.longest_odds, second.longest_odds, label)
+    and @is_denominator(label)
+      == ((first.is_denominator(label) or second.is_denominator(label))
+        and (first.is_denominator(label) or not first.has_recorded(label))
+        and (second.is_denominator(label) or not second.has_recorded(label)))
 }

@@ -24,13 +24,34 @@ pub fn LongestOdds.declare_default(edit self, odds: Odds) {
 // A label with its own odds in either gets the longer of those that apply to it in each, so that
 // one tally's certain odds can't hide the other's default.
 pub fn LongestOdds.merge(edit self, other: LongestOdds) {
+  claim every label: Text { @combines(old self, other, label) }
+
   if other.for_tally is some(default_odds) {
     for label, edit odds in @by_label {
+      invariant every each: Text {
+        if (old @by_label).has(each) and not other.by_label.has(each) and not _rest.has(each) {
+          identical(@by_label.get(each), longer_given((old self).of(each), default_odds))
+        } else {
+          identical(@by_label.get(each), (old @by_label).get(each))
+        }
+      }
+
       if not other.by_label.has(label) { odds = longer(odds, default_odds) }
     }
   }
 
-  for label, odds in other.by_label { @by_label[label] = longer(@of(label) else odds, odds) }
+  spec before = self
+  for label, odds in other.by_label {
+    invariant every each: Text {
+      if other.by_label.has(each) and not _rest.has(each) {
+        identical(@by_label.get(each), longer_given(before.of(each), other.of(each)))
+      } else {
+        identical(@by_label.get(each), before.by_label.get(each))
+      }
+    }
+
+    @by_label[label] = longer(@of(label) else odds, odds)
+  }
 
   // This comes last, since the loop above goes by the default that this tally had.
   if other.for_tally is some(default_odds) { @declare_default(default_odds) }
@@ -38,3 +59,26 @@ pub fn LongestOdds.merge(edit self, other: LongestOdds) {
 
 // Returns none if nothing that was declared applies to this label.
 pub fn LongestOdds.of(self, label: Str) -> Odds? { @by_label.get(label) else @for_tally }
+
+// Whether the default, and one label's own odds, are what merging two others should give.
+pub spec fn LongestOdds.combines(
+  self,
+  first: LongestOdds,
+  second: LongestOdds,
+  label: Str,
+) -> Bool {
+  identical(@for_tally, longer_given(first.for_tally, second.for_tally))
+    and if first.by_label.has(label) or second.by_label.has(label) {
+      identical(@by_label.get(label), longer_given(first.of(label), second.of(label)))
+    } else {
+      not @by_label.has(label)
+    }
+}
+
+spec fn longer_given(first: Odds?, second: Odds?) -> Odds? {
+  if first is some(ours) and second is some(theirs) {
+    longer(ours, theirs)
+  } else {
+    first else second
+  }
+}

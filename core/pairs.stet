@@ -80,6 +80,13 @@ pub fn Pairs.merge(
   has_recorded: fn(Str) -> Bool,
   other_has_recorded: fn(Str) -> Bool,
 ) {
+  claim every label: Text {
+    @is_denominator(label)
+      == (((old self).is_denominator(label) or other.is_denominator(label))
+        and ((old self).is_denominator(label) or not has_recorded(label))
+        and (other.is_denominator(label) or not other_has_recorded(label)))
+  }
+
   for label, within in other.within_label {
     @within_label.get_or_insert_by(label, () => Within {}).merge(within)
   }
