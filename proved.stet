@@ -1,6 +1,7 @@
 // The package's promises, for any calls in any order. This file is only here for its proofs, and
 // the package's users can't import it.
 
+import crc
 import ./core/answer { is_fairly_judged }
 import ./core/meaning {
   has_label, is_whole_and_unthinned, may_add_error, must_add_error, samples_label, whole_total,
@@ -108,6 +109,40 @@ spec fn have_same_numbers(first: Answer?, second: Answer?) -> Bool {
       first?.even_if_unreliable().standard_error,
       second?.even_if_unreliable().standard_error,
     )
+}
+
+// Any tally loads as the very same value, so no answer can differ, then or after further calls.
+pub fn reloaded(tally: Tally) -> Tally {
+  claim succeeds and identical(result, tally)
+
+  loaded = Tally.load(tally.save())
+  proof sampled.copy_is_identical(loaded, tally)
+  loaded
+}
+
+// Of any bytes and a shorter prefix of them, at most one loads. So a saved tally is refused if it's
+// cut short or followed by more.
+pub proof fn only_whole_bytes_load(saved: [u8], size: Int) {
+  require 0 <= size < saved.size
+
+  claim not (loads(saved) and loads(saved[..size]))
+}
+
+pub proof fn a_changed_byte_is_refused(saved: [u8], changed: [u8], at: Int, byte: u8) {
+  require 0 <= at < saved.size and byte != saved[at]
+  require changed == saved.with_item_at(at, byte)
+
+  claim not (loads(saved) and loads(changed))
+
+  if at < saved.size - 4 {
+    crc.crc32_shows_change(0, saved[..saved.size - 4], at, byte)
+    prove changed[..saved.size - 4] == saved[..saved.size - 4].with_item_at(at, byte)
+  }
+}
+
+fn loads(saved: [u8]) -> Bool {
+  _ = Tally.load(saved) catch _ { return false }
+  true
 }
 
 // The two quantities only say which totals the claims are about.

@@ -226,10 +226,19 @@ fn Tally.has_room_for(self, other: Tally, label: Str) -> Bool {
 }
 
 // Returns bytes from which `load` makes the very same tally, in any process.
-pub fn Tally.save(self) -> List<u8> { envelope.wrap(bytes.encode(self)) }
+pub fn Tally.save(self) -> List<u8> {
+  claim @is_saved_as(result)
+
+  envelope.wrap(bytes.encode(self))
+}
 
 // Reads what `save` returned. It notices damage, but not a forgery.
 pub fn Tally.load(saved: [u8]) -> Tally fails BadBytes {
+  claim never panics
+  claim every tally: Tally {
+    if tally.is_saved_as(saved) { succeeds and bytes.is_copy(result, tally) }
+  }
+
   bytes.try_decode<Tally>(envelope.unwrap(saved)) else fail :not_a_tally
 }
 
@@ -476,4 +485,21 @@ pub spec fn Tally.has_declarations_of(self, first: Tally, second: Tally, label: 
       == ((first.is_denominator(label) or second.is_denominator(label))
         and (first.is_denominator(label) or not first.has_recorded(label))
         and (second.is_denominator(label) or not second.has_recorded(label)))
+}
+
+pub spec fn Tally.is_saved_as(self, saved: [u8]) -> Bool {
+  envelope.is_sound(saved) and bytes.spells(envelope.contents_of(saved), self)
+}
+
+// A copy's Maps have the same entries in the same order, which is all that code can see of them.
+pub proof fn copy_is_identical(copied: Tally, tally: Tally) {
+  require bytes.is_copy(copied, tally)
+
+  claim identical(copied, tally)
+
+  maps_go_by_entries()
+  prove identical(copied.by_label, tally.by_label)
+  prove identical(copied.declared_sampled, tally.declared_sampled)
+  prove identical(copied.longest_odds, tally.longest_odds)
+  prove identical(copied.pairs, tally.pairs)
 }

@@ -36,17 +36,24 @@ BadBytes is Shown {
 }
 
 pub fn wrap(contents: [u8]) -> List<u8> {
+  claim is_sound(result) and contents_of(result) == contents
+
   var saved = List<u8>()
   saved.reserve(contents_at + contents.size + checksum_size)
   saved.extend(signature)
   saved.put_be16(version)
   saved.put_be64(u64(contents.size))
   saved.extend(contents)
+  spec checked = saved
   saved.put_be32(crc32(0, saved))
+  prove saved[..saved.size - checksum_size] == checked
   saved
 }
 
 pub fn unwrap(saved: [u8]) -> [u8] fails BadBytes {
+  claim succeeds == is_sound(saved)
+  claim if succeeds { result == contents_of(saved) }
+
   if saved.is_empty() { fail :empty }
   if not signature.bytes.starts_with(saved.first_items(version_at)) { fail :not_a_tally }
 
@@ -63,3 +70,14 @@ pub fn unwrap(saved: [u8]) -> [u8] fails BadBytes {
 
   saved[contents_at..checksum_at]
 }
+
+pub spec fn is_sound(saved: [u8]) -> Bool {
+  checksum_at = saved.size - checksum_size
+  checksum_at >= contents_at
+    and saved[..version_at] == signature.bytes
+    and saved.be16(version_at) == version
+    and (saved.be64(size_at) is some(size) and size == checksum_at - contents_at)
+    and saved.be32(checksum_at) == crc.crc32_of(0, saved[..checksum_at])
+}
+
+pub spec fn contents_of(saved: [u8]) -> [u8] { saved[contents_at..saved.size - checksum_size] }
