@@ -15,8 +15,11 @@ pub type Call =
   | declare_default_longest_odds(Odds)
   | add(Event, Odds)
   | add_bundle(List<Event>, Odds)
+  | merge(History)
 
-// All that a tally has been told. The caller carries on after a call that's refused.
+// All that a tally has been told. The caller carries on after a call that's refused. A refused
+// merge isn't listed, and nor is saving and loading, since `Tally.merge` and `reloaded` claim that
+// those leave the very same tally.
 pub data History { standards: Standards, calls: List<Call> }
 
 pub fn total_after(history: History, quantity: Quantity) -> Answer {
@@ -149,6 +152,7 @@ fn loads(saved: [u8]) -> Bool {
 fn replay(history: History, first: Quantity, second: Quantity) -> Tally {
   claim identical(result.standards, history.standards)
   claim holds(result, history.calls, first.label(), first.measure())
+  claim holds(result, history.calls, second.label(), second.measure())
   claim has_right_draws(result, history.calls, first)
   claim has_right_draws(result, history.calls, second)
 
@@ -159,15 +163,34 @@ fn replay(history: History, first: Quantity, second: Quantity) -> Tally {
     invariant holds(tally, history.calls[..at], second.label(), second.measure())
 
     spec before = tally
-    make(call, edit tally)
-    prove has_followed(before, tally, call, first.label(), first.measure())
-    prove has_followed(before, tally, call, second.label(), second.measure())
+    spec earlier = history.calls[..at]
+    prove identical(history.calls[..at + 1], earlier + [call])
+    if call is :merge(other_history) {
+      other = replay(other_history, first, second)
+      tally.merge(other) catch _ { panic("a history lists no refused merge") }
+      proof merge_keeps_holding(before, other, tally, earlier, call, first.label(), first.measure())
+      proof merge_keeps_holding(
+        before,
+        other,
+        tally,
+        earlier,
+        call,
+        second.label(),
+        second.measure(),
+      )
+    } else {
+      make(call, edit tally)
+      proof call_keeps_holding(before, tally, earlier, call, first.label(), first.measure())
+      proof call_keeps_holding(before, tally, earlier, call, second.label(), second.measure())
+    }
   }
 
   tally
 }
 
 fn make(call: Call, edit tally: Tally) {
+  require call is not :merge(_)
+
   claim identical(tally.standards, (old tally).standards)
   claim every label: Text {
     has_followed(old tally, tally, call, label, :count)
@@ -181,7 +204,50 @@ fn make(call: Call, edit tally: Tally) {
     :declare_default_longest_odds(odds) => tally.declare_default_longest_odds(odds)
     :add(event, odds) => tally.add(event, odds) catch _ {}
     :add_bundle(events, odds) => tally.add_bundle(events, odds) catch _ {}
+    :merge(_) => never
   }
+}
+
+proof fn call_keeps_holding(
+  before: Tally,
+  after: Tally,
+  earlier: [Call],
+  call: Call,
+  label: Str,
+  measure: Measure,
+) {
+  require call is not :merge(_)
+  require holds(before, earlier, label, measure)
+    and has_followed(before, after, call, label, measure)
+
+  claim holds(after, earlier + [call], label, measure)
+
+  prove identical((earlier + [call])[..earlier.size], earlier)
+  prove identical(all_calls(earlier + [call]), all_calls(earlier) + [call])
+  prove holds_odds(after, earlier + [call], label)
+}
+
+proof fn merge_keeps_holding(
+  before: Tally,
+  other: Tally,
+  after: Tally,
+  earlier: [Call],
+  call: Call,
+  label: Str,
+  measure: Measure,
+) {
+  require holds(before, earlier, label, measure)
+  require call is :merge(history) and holds(other, history.calls, label, measure)
+  require after.has_seen_sampling == (before.has_seen_sampling or other.has_seen_sampling)
+  require after.has_total_of(before, other, label, measure)
+  require after.has_declarations_of(before, other, label)
+
+  claim holds(after, earlier + [call], label, measure)
+
+  prove identical((earlier + [call])[..earlier.size], earlier)
+  prove call is :merge(history)
+    and identical(all_calls(earlier + [call]), all_calls(earlier) + all_calls(history.calls))
+  prove holds_odds(after, earlier + [call], label)
 }
 
 spec fn has_followed(
@@ -276,15 +342,15 @@ spec fn most_draws(calls: [Call], quantity: Quantity) -> Int {
 }
 
 spec fn fewest_uncertain(calls: [Call], label: Str, measure: Measure) -> Int {
-  calls.count(call => must_add_error(call.events(), call.odds(), label, measure))
+  all_calls(calls).count(call => must_add_error(call.events(), call.odds(), label, measure))
 }
 
 spec fn most_uncertain(calls: [Call], label: Str, measure: Measure) -> Int {
-  calls.count(call => may_add_error(call.events(), call.odds(), label, measure))
+  all_calls(calls).count(call => may_add_error(call.events(), call.odds(), label, measure))
 }
 
 spec fn has_sampled_event(calls: [Call], label: Str) -> Bool {
-  calls.any(call => samples_label(call.events(), call.odds(), label))
+  all_calls(calls).any(call => samples_label(call.events(), call.odds(), label))
 }
 
 // Whether any of the label's events may have been dropped.
@@ -300,6 +366,11 @@ spec fn seems_sampled(calls: [Call], label: Str) -> Bool {
   has_sampled_event(calls, label)
     or is_declared_sampled(calls, label)
     or (bundles_with(calls, label) == 0 and not is_unsampled(calls))
+}
+
+// The calls that were made on a tally, and on all of those that it took in.
+spec fn all_calls(calls: [Call]) -> [Call] {
+  calls.flat_map(call => if call is :merge(other) { all_calls(other.calls) } else { [call] })
 }
 
 // The bundle that a call records. A declaration records nothing, and nor does a refused call.
@@ -351,45 +422,66 @@ spec fn has_uncertain_odds(calls: [Call], label: Str) -> Bool {
 }
 
 spec fn has_own_odds(calls: [Call], label: Str) -> Bool {
-  calls.any(call => call.odds_declared_for(label) is not none)
+  all_calls(calls).any(call => call.odds_declared_for(label) is not none)
 }
 
 spec fn has_own_uncertain_odds(calls: [Call], label: Str) -> Bool {
-  calls.any(call => is_uncertain(call.odds_declared_for(label)))
+  last = calls.last() else return false
+  earlier = calls[..calls.size - 1]
+  :merge(other) = last else return has_own_uncertain_odds(earlier, label)
+    or is_uncertain(last.odds_declared_for(label))
+
+  // If just one side of a merge has odds of its own, the other's default joins them.
+  has_own_uncertain_odds(earlier, label)
+    or has_own_uncertain_odds(other.calls, label)
+    or takes_uncertain_default(earlier, other.calls, label)
+    or takes_uncertain_default(other.calls, earlier, label)
+}
+
+spec fn takes_uncertain_default(calls: [Call], from: [Call], label: Str) -> Bool {
+  has_own_odds(calls, label) and not has_own_odds(from, label) and has_uncertain_default_odds(from)
 }
 
 spec fn has_default_odds(calls: [Call]) -> Bool {
-  calls.any(call => call.default_odds() is not none)
+  all_calls(calls).any(call => call.default_odds() is not none)
 }
 
 spec fn has_uncertain_default_odds(calls: [Call]) -> Bool {
-  calls.any(call => is_uncertain(call.default_odds()))
+  all_calls(calls).any(call => is_uncertain(call.default_odds()))
 }
 
-// Whether the label was declared as a denominator before its first event.
+// Whether the label was declared as a denominator, and before its first event in each tally that
+// recorded it.
 spec fn is_declared_in_time(calls: [Call], label: Str) -> Bool {
   last = calls.last() else return false
   earlier = calls[..calls.size - 1]
+  if last is :merge(other) {
+    (ours, theirs) = (is_declared_in_time(earlier, label), is_declared_in_time(other.calls, label))
+    return (ours or theirs)
+      and (ours or bundles_with(earlier, label) == 0)
+      and (theirs or bundles_with(other.calls, label) == 0)
+  }
+
   is_declared_in_time(earlier, label)
     or (last.declares_denominator(label) and bundles_with(earlier, label) == 0)
 }
 
 spec fn is_declared_sampled(calls: [Call], label: Str) -> Bool {
-  calls.any(call => call.declares_sampled(label))
+  all_calls(calls).any(call => call.declares_sampled(label))
 }
 
 spec fn bundles_with(calls: [Call], label: Str) -> Int {
-  calls.count(call => has_label(call.events(), label))
+  all_calls(calls).count(call => has_label(call.events(), label))
 }
 
 spec fn true_total(calls: [Call], label: Str, measure: Measure) -> Int {
-  calls.sum(call => whole_total(call.events(), label, measure))
+  all_calls(calls).sum(call => whole_total(call.events(), label, measure))
 }
 
-spec fn is_unsampled(calls: [Call]) -> Bool { calls.all(call => call.is_unsampled()) }
+spec fn is_unsampled(calls: [Call]) -> Bool { all_calls(calls).all(call => call.is_unsampled()) }
 
 spec fn is_all_certain_and_whole(calls: [Call], label: Str, measure: Measure) -> Bool {
-  calls.all(call => {
+  all_calls(calls).all(call => {
     not has_label(call.events(), label)
       or (call.odds().is_certain() and is_whole_and_unthinned(call.events(), label, measure))
   })
