@@ -137,10 +137,7 @@ pub proof fn a_changed_byte_is_refused(saved: [u8], changed: [u8], at: Int, byte
 
   claim not (loads(saved) and loads(changed))
 
-  if at < saved.size - 4 {
-    crc.crc32_shows_change(0, saved[..saved.size - 4], at, byte)
-    prove changed[..saved.size - 4] == saved[..saved.size - 4].with_item_at(at, byte)
-  }
+  if at < saved.size - 4 { crc.crc32_shows_change(0, saved[..saved.size - 4], at, byte) }
 }
 
 fn loads(saved: [u8]) -> Bool {

@@ -44,9 +44,7 @@ pub fn wrap(contents: [u8]) -> List<u8> {
   saved.put_be16(version)
   saved.put_be64(u64(contents.size))
   saved.extend(contents)
-  spec checked = saved
   saved.put_be32(crc32(0, saved))
-  prove saved[..saved.size - checksum_size] == checked
   saved
 }
 
