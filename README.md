@@ -82,6 +82,57 @@ To change the defaults, write `Tally.new(Standards { confidence: 0.99, min_draws
 
 The minimum for effective draws is `min_draws` too, unless you give `min_effective_draws`. Each has to be at least 2. `Standards { min_effective_draws: 10 }` marks fewer averages of skewed values, such as latencies, and still asks for 30 draws. **But lowering it lets a reliable answer's error rest on only that many.** Such a range is often too narrow, most of all when the sample missed a long tail, so it holds the truth less often than it should. `:may_have_missed_events` goes by the same minimum, so it's given less often too.
 
+## Rolling up
+Tallies can be saved, loaded and merged, so that many with too few draws give one answer for a fleet or a day.
+
+```stet
+import you/sampled { Event, Odds, Tally }
+
+// What one host sends for one minute.
+fn minute_on_host() -> List<u8> {
+  var tally = Tally.new()
+  tally.declare_denominator("request")
+  tally.declare_default_longest_odds(Odds.one_in(1000))
+  tally.declare_longest_odds("failed", Odds.certain())
+  for _ in 0..20 { tally.add(Event { labels: ["request"] }, Odds.one_in(1000)) }
+  for _ in 0..12 { tally.add(Event { labels: ["request", "failed"] }, Odds.certain()) }
+  tally.save()
+}
+
+fn main() {
+  received = [minute_on_host(), minute_on_host(), minute_on_host()]
+  Console.print("one host's failures: {Tally.load(received[0]).count("failed")}")
+
+  var fleet = Tally.new()
+  for saved in received { fleet.merge(Tally.load(saved)) }
+
+  Console.print("requests: {fleet.count("request")}")
+  Console.print("failures: {fleet.count("failed")}")
+  if fleet.ratio(:count("failed"), :count("request")) is some(rate) {
+    Console.print("failure rate: {rate}")
+  }
+}
+```
+```text
+one host's failures: exactly 12 [unreliable: too few draws]
+requests: 60036 (44862 to 75210)
+failures: exactly 36
+failure rate: 0.000600 (0.000448 to 0.000751)
+```
+**The tallies must cover separate decisions to keep events.** The package can't tell if one is merged twice, which counts its events twice, or if a bundle was split between two, which counts it as two draws and can make ranges too narrow.
+
+| Call | What it does |
+|-|-|
+| `tally.merge(other)` | Takes in the other's events and declarations, and leaves the other unchanged. It fails with `TooLarge`, and changes nothing, if a number of draws would no longer fit in an Int, or an exact total in 128 bits. |
+| `tally.save()` | Gives bytes for you to store or send. They carry a format version and a checksum. |
+| `Tally.load(bytes)` | Gives the very same tally, in any process. It fails with a `BadBytes` that you can print: `:empty`, `:cut_short`, `:followed_by_more`, `:damaged`, `:not_a_tally` or `:unknown_version(n)`. The checksum catches accidents, and not forgeries. |
+
+A merged tally answers as one would that had all the events of both, and can go on recording and merging. The order and grouping of merges change only rounding. The receiver keeps its standards. Its labels come first, and then the other's new ones, in their order. Declarations combine like this:
+- A label that either declares sampled is declared sampled.
+- The longer of the two default longest odds stands.
+- A label with its own longest odds in either gets, as its own, the longer of those that apply to it in each: its own there, or else that tally's default. So one host's "always kept" doesn't hide another's sampling. Where only one tally gives odds, those stand.
+- A label is a denominator if either declared it. **But if one of them recorded it without declaring it,** the merge succeeds, and other labels' ratios over it are refused from then on.
+
 ## Method and cost
 Totals use the Horvitz–Thompson estimator, which assumes that each decision to keep something was independent of the others. Ranges use the normal approximation, at 95% by default, and a ratio's error is first-order. Effective draws are (Σv)² / Σv², where v is the variance that each draw adds (Welch–Satterthwaite).
 
@@ -92,8 +143,10 @@ In these cases a range holds the truth less often than it should, even if the an
 
 A tally keeps no events. It takes under 1 KB for each label, and about 600 bytes more for each denominator that the label is sampled with. In bench/main.stet, one core records over 2 million events a second.
 
+A saved tally takes about as many bytes as it does in memory. Merging, saving and loading each take a microsecond or two for each label, however many events were recorded.
+
 ## What's proved
-For any calls in any order, including those that are refused (proved.stet). Here "sampled" goes by the odds that the tally was given, since it can't see what was dropped.
+For any calls in any order, including those that are refused, and through any merging, saving and loading (proved.stet). Here "sampled" goes by the odds that the tally was given, since it can't see what was dropped.
 - If nothing was sampled or declared as sampled, each count and each sum of `:whole` values is exact, with zero error. Once a label has been recorded, or declared certain, that holds for it however other labels are sampled.
 - A label whose longest odds aren't certain is never exact. Declaring odds changes no answer's value or standard error.
 - A total's `exact`, if it has one, is the true total of what was recorded, and includes no sampled event. Its `value`, `low` and `high` are the nearest float to that.
@@ -103,13 +156,16 @@ For any calls in any order, including those that are refused (proved.stet). Here
 - An answer never has `:may_have_missed_events` if it has too few draws, or if none of its labels has longest odds that aren't certain.
 - An unsampled answer with enough draws is reliable, unless its range isn't finite.
 - Events are refused just when a value isn't finite, and a ratio just when it's over another label that wasn't declared in time. A refused call leaves the tally as it was.
+- A merge adds up the two tallies' exact totals and numbers of draws, keeps the receiver's standards, and combines declarations as listed above. It's refused just when one of those sums wouldn't fit.
+- Every tally loads as the very same value that was saved. Its bytes are refused if they're cut short, followed by more, or changed in any one byte. No bytes make loading panic.
 
 The proofs stop at floating-point arithmetic, so the rest is only tested:
 - **How many effective draws a sampled answer has, and so whether it's called reliable.** The proofs only put them between 1 and its draws. Tests check both sides of the minimum, on uneven odds and values, rare failures and extreme sizes.
 - **That `:may_have_missed_events` is given just when it should be,** and which of two uncertain odds is the longer. Simulations also check that counts and rates are seldom both reliable and wrong when few events are kept at the longest odds.
 - Values, errors, ranges, draws, effective draws and warnings are compared with a plain textbook version, under five sets of standards, with and without declared odds. That includes the draws of other sums, and when a ratio is none.
+- **That the rest of a merged tally's answers are those of one tally with all the events,** in any order and grouping, and the order of its labels. They're compared with that textbook version, and with a tally that was told everything directly.
 - That sums and their variances are unbiased is checked over every possible sample of a small population, and that 95% ranges hold the truth about that often, by simulation.
-- That rounding doesn't build up is checked on long runs of draws at uneven odds, and on large whole numbers that cancel.
-- Overflow, the scale of each kind of odds, whether a `probability` is certain, printing, and telling whether a `:real` is whole, have example tests.
+- That rounding doesn't build up is checked on long runs of draws at uneven odds, on long runs of merges, and on large whole numbers that cancel.
+- Overflow, the scale of each kind of odds, whether a `probability` is certain, printing, which reason loading gives, the size of a saved tally, and telling whether a `:real` is whole, have example tests.
 
 The ranges of the fields of `Standards` are checked at run time, and a value outside them panics.
