@@ -5,6 +5,11 @@
   already has 2^63 - 1 draws, or if its exact total would pass 128 bits. Only merging the same events
   over and over gets that far. Refusing would give `add` and `add_bundle` a second kind of failure,
   which could break today's callers, so I left them as they are.
+- **May old answers change, to mend an underflow?** If one label's sampled values differ by a factor
+  of about 1e150, the error of a ratio over its sum can leave out the small ones, when they come first.
+  So it depends on the order of events, as it always has, and now on that of merges. The mend is one
+  line in `Spread.merge` (divide the larger weight by the two together), but it would change the last
+  digits of other errors, and programs that don't merge have to get the same answers as before.
 
 ## Rules that must always hold
 1. If nothing was sampled away, my whole-number totals are exact, however large, and their error is

@@ -127,7 +127,7 @@ failure rate: 0.000600 (0.000448 to 0.000751)
 | `tally.save()` | Gives bytes for you to store or send. They carry a format version and a checksum. |
 | `Tally.load(bytes)` | Gives the very same tally, in any process. It fails with a `BadBytes` that you can print: `:empty`, `:cut_short`, `:followed_by_more`, `:damaged`, `:not_a_tally` or `:unknown_version(n)`. The checksum catches accidents, and not forgeries. |
 
-A merged tally answers as one would that had all the events of both, and can go on recording and merging. The order and grouping of merges change only rounding. The receiver keeps its standards. Its labels come first, and then the other's new ones, in their order. Declarations combine like this:
+A merged tally answers as one would that had all the events of both, and can go on recording and merging. The order and grouping of merges change only rounding, unless values are so extreme that a float overflows or underflows. The receiver keeps its standards. Its labels come first, and then the other's new ones, in their order. Declarations combine like this:
 - A label that either declares sampled is declared sampled.
 - The longer of the two default longest odds stands.
 - A label with its own longest odds in either gets, as its own, the longer of those that apply to it in each: its own there, or else that tally's default. So one host's "always kept" doesn't hide another's sampling. Where only one tally gives odds, those stand.
