@@ -186,7 +186,7 @@ fn replay(history: History, first: Quantity, second: Quantity) -> Tally {
 }
 
 fn make(call: Call, edit tally: Tally) {
-  require call is not :merge(_)
+  proved require call is not :merge(_)
 
   claim identical(tally.standards, (old tally).standards)
   claim every label: Text {
