@@ -1,20 +1,17 @@
 # Notes
 
 ## Open questions
-- **Should recording refuse an event that no longer fits, as merging does?** It panics if a label
-  already has 2^63 - 1 draws, or if its exact total would pass 128 bits. Only merging the same events
-  over and over gets that far. Refusing would give `add` and `add_bundle` a second kind of failure,
-  which could break today's callers, so I left them as they are.
-- **May old answers change, to mend an underflow?** If one label's sampled values differ by a factor
-  of about 1e150, the error of a ratio over its sum can leave out the small ones, when they come first.
-  So it depends on the order of events, as it always has, and now on that of merges. The mend is one
-  line in `Spread.merge` (divide the larger weight by the two together), but it would change the last
-  digits of other errors, and programs that don't merge have to get the same answers as before.
+- **Is it all right that a tally kept at uncertain odds is one draw?** The ticket doesn't say, and in
+  its cases no such tally has more than one event. One decision keeps or drops all of its events, so I
+  treat it as a bundle, as rules 2 and 4 need. A roll-up of such tallies then needs 30 that have a
+  label before it's reliable, however many events each holds, and even at 99 in 100. Counting their
+  events as separate draws would call ranges reliable that are far too narrow.
 
 ## Rules that must always hold
 1. If nothing was sampled away, my whole-number totals are exact, however large, and their error is
    zero.
-2. A bundle counts as one draw, however many events it holds.
+2. A bundle counts as one draw, however many events it holds. So does a tally that's merged at
+   uncertain odds.
 3. An answer with fewer than `min_draws` draws is always marked as unreliable, whatever else I set.
    So is one with too few effective draws, even if it has many others that add almost nothing to
    its error.
@@ -26,14 +23,20 @@
 8. An exact total with enough draws is never called unreliable.
 9. A label whose longest odds aren't certain is never called exact.
 10. Declaring odds never changes an estimate's value or standard error.
-11. A merged tally answers as one tally would that had the receiver's standards, the combined
-    declarations and all the events of both. Exact totals and numbers of draws are the same, and the
-    rest, warnings included, differs only by rounding.
-12. Under the same standards, the order and grouping of merges change no answer, apart from rounding.
-13. Saving and loading changes no answer, even after further calls.
+11. After a merge with no odds, or certain ones, a tally answers as one would that had the receiver's
+    standards, the combined declarations and all the events of both. Exact totals and numbers of
+    draws are the same, and the rest, warnings included, differs only by rounding.
+12. Under the same standards, the order and grouping of merges change no answer, apart from rounding,
+    so long as each merge at uncertain odds takes in the same events and declarations.
+13. Saving and loading changes no answer, even after further calls. A tally that was saved earlier
+    still loads.
 14. Loading refuses bytes that are empty, cut short, followed by more, changed in any one byte, not
     a saved tally, or of an unknown version. No bytes crash it.
 15. A merge's time and a saved tally's size depend on the labels, and not on the number of events.
+16. A merge's odds are one more stage of sampling. They scale up the other tally's totals, and lengthen
+    each of the longest odds that it declared. They don't scale what the receiver already held, and
+    the other is left unchanged. Any odds and any tally will do.
+17. A label that was recorded in a tally kept at uncertain odds is never called exact in the receiver.
 
 All of these hold for merged and loaded tallies too.
 
@@ -59,6 +62,10 @@ All of these hold for merged and loaded tallies too.
   over 100, it's printed with an exponent.
 - A total of whole numbers that were all certain has to fit in a merge even if its label is declared
   sampled, so that it's no longer called exact.
+- A merge at uncertain odds counts as sampling even if the other tally is empty, as an empty bundle
+  does. So a label with no events and no declared odds is no longer exactly 0.
+- If a merge lengthens declared odds past what a float holds, they become the longest that it does
+  hold. The merge isn't refused, and no answer could tell the two apart.
 - A sum that has overflowed a float stays that way. So with huge values of both signs, whether it
   overflows can depend on the order of merges, as it does on the order of events.
 - A saved number of draws or exact total takes only the bytes that it needs, so a label's size grows
