@@ -56,6 +56,8 @@ Longest odds can be declared at any time, and apply to every answer after that. 
 
 An event has any number of `labels`, and a `value` that's `:whole(n)` or `:real(x)`, or 0 if it's left out. If events are also thinned one by one within a bundle, give each its `own_odds` for that stage alone.
 
+A label holds at most 2^63 - 1 draws, and an exact total that fits in 128 bits. `add` and `add_bundle` panic past either limit. Only merging the same events over and over gets that far.
+
 Bundles that are sampled within a sampled bundle aren't supported. If all of the larger one's events are in smaller ones with the same odds, you can pass it at the combined odds, and the estimates will be right. **But use only the ranges of counts, and of sums with no negative values,** which will be too wide. Other ranges can be far too narrow, with no warning.
 
 ## Asking

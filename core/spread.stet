@@ -36,8 +36,10 @@ pub fn Spread.merge(edit self, other: Spread) {
   ours = @xx.rounded
   theirs = other.xx.rounded
   if ours > 0.0 and theirs > 0.0 {
+    // This is ours × theirs / (ours + theirs) × gap², in an order that doesn't lose a tiny weight,
+    // whose gap may be huge.
     gap = @slope() - other.slope()
-    @residual += ours / (ours + theirs) * theirs * gap * gap
+    @residual += min(ours, theirs) * gap * (max(ours, theirs) / (ours + theirs)) * gap
   }
 
   @xx.add(other.xx)

@@ -2,7 +2,7 @@
 
 import random
 import sampled { Event, Odds, Standards, Tally, Warning }
-import ./helpers { add_many, event, merged }
+import ./helpers { add_many, event, is_close, merged }
 
 test "many light draws after a few heavy ones don't give equal values a spread" {
   var tally = Tally.new()
@@ -191,4 +191,41 @@ test "a host's one small failure is noticed beside other hosts' successes of any
   (above, below) = each(("succeeded", "request"), ("request", "succeeded"))
   expect fleet.ratio(:sum(above), :sum(below)) is some(:unreliable(share, [:too_few_draws]))
     and share.effective_draws == 1
+}
+
+fn tally_of_sizes(sizes: [F64]) -> Tally {
+  var tally = Tally.new()
+  for size in sizes {
+    tally.add(Event { labels: ["a"], value: :real(size) }, Odds.one_in(10))
+  }
+
+  tally
+}
+
+fn error_over_sum(tally: Tally) -> F64 {
+  found = tally.ratio(:count("a"), :sum("a")) else panic("the sizes are positive")
+  found.even_if_unreliable().standard_error
+}
+
+test "a ratio's error includes a tiny value, whether it comes before or after a huge one" {
+  sizes = each([1e-100, 1e70], [1e70, 1e-100])
+  tally = each(tally_of_sizes(sizes), merged(sizes.map(size => tally_of_sizes([size]))))
+
+  // Each draw is 1 from what the ratio predicts, and so adds a variance of 90. The sum is 1e71.
+  expect is_close(error_over_sum(tally) * 1e71, F64.sqrt(180.0))
+}
+
+test "a ratio's error doesn't depend on the order of events or merges, at any sizes" (seed: u64) {
+  var rng = random.new(seed)
+
+  // A float holds only a few digits of the squares of sizes near 1e-160.
+  for (lowest, highest) in [(-300, 150), (-163, -158)] {
+    var sizes = List.filled_by(5, _ => F64.powi(10.0, lowest + rng.below(highest - lowest)))
+    sizes.push(1.0)
+    expected = error_over_sum(tally_of_sizes(sizes))
+    rng.shuffle(edit sizes)
+    for tally in [tally_of_sizes(sizes), merged(sizes.map(size => tally_of_sizes([size])))] {
+      expect is_close(error_over_sum(tally) / expected, 1.0)
+    }
+  }
 }
