@@ -2,7 +2,7 @@
 // since every event at those odds may have been dropped.
 
 import bytes { Bytes }
-import ./odds { Odds, longer }
+import ./odds { Odds, lengthened, longer }
 
 pub type LongestOdds {
   pub readonly by_label: Map<Text, Odds> = Map(),
@@ -19,6 +19,13 @@ pub fn LongestOdds.declare(edit self, label: Str, odds: Odds) {
 
 pub fn LongestOdds.declare_default(edit self, odds: Odds) {
   @for_tally = longer(@for_tally else odds, odds)
+}
+
+// The same declarations, for a tally that has been through one more stage of sampling.
+pub fn LongestOdds.kept_at(self, odds: Odds) -> LongestOdds {
+  var by_label = @by_label
+  for _, edit declared in by_label { declared = lengthened(declared, odds) }
+  LongestOdds { by_label, for_tally: @for_tally.map(declared => lengthened(declared, odds)) }
 }
 
 // A label with its own odds in either gets the longer of those that apply to it in each, so that

@@ -51,3 +51,15 @@ test "a merge gives a label the longer of the odds that apply to it in each, eit
     expect one_way == expected and other_way == expected
   }
 }
+
+test "one more stage lengthens all that was declared, and declares nothing new" {
+  for (before, after) in [
+    (declared(none, none), declared(none, none)),
+    (declared(1, none), declared(10, none)),
+    (declared(none, 1), declared(none, 10)),
+    (declared(5, 1000), declared(50, 10_000)),
+  ] {
+    expect before.kept_at(Odds.one_in(10)) == after
+    expect before.kept_at(Odds.certain()) == before
+  }
+}

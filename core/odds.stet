@@ -56,6 +56,14 @@ pub fn Odds.then(self, next: Odds) -> Odds fails BadOdds {
   odds_against(@dropped_per_kept * next.scale() + next.dropped_per_kept)
 }
 
+// `then`, for declared odds. Answers only use their `unit_variance`, which is infinite from about 1
+// in 1e155. So if they're too long for a float, the longest that it holds give the same answers.
+pub fn lengthened(declared: Odds, next: Odds) -> Odds {
+  claim result.is_certain() == (declared.is_certain() and next.is_certain())
+
+  declared.then(next) catch _ { Odds { dropped_per_kept: F64.max_value() } }
+}
+
 fn odds_against(dropped_per_kept: F64) -> Odds fails BadOdds {
   if not dropped_per_kept.is_finite() { fail :too_long }
   Odds { dropped_per_kept }

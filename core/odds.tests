@@ -28,3 +28,10 @@ test "odds that a float can't hold are refused" {
   expect Odds.probability(1e-320) fails :too_long
   expect Odds.probability(1e-200).then(Odds.probability(1e-200)) fails :too_long
 }
+
+test "declared odds can be lengthened past what a float holds" {
+  remote = Odds.probability(1e-200)
+  both = lengthened(remote, remote)
+  expect both.scale() == F64.max_value() and both.unit_variance() == F64.infinity()
+  expect lengthened(both, both) == both
+}
