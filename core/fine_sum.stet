@@ -26,6 +26,11 @@ pub fn FineSum.plus(self, other: FineSum) -> FineSum {
 
 pub fn FineSum.add(edit self, other: FineSum) { self = @plus(other) }
 
+pub fn FineSum.times(self, factor: F64) -> FineSum {
+  rounded = @rounded * factor
+  FineSum { rounded, rounding: @rounded.mul_add(factor, -rounded) + @rounding * factor }
+}
+
 pub fn FineSum.minus(self, other: FineSum) -> F64 {
   (@rounded - other.rounded) + (@rounding - other.rounding)
 }

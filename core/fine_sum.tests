@@ -16,3 +16,9 @@ test "it holds any Int exactly" (drawn: Int) {
     expect FineSum.of_whole(whole + step).minus(FineSum.of_whole(whole)) == F64(step)
   }
 }
+
+test "a small term survives when the sum is multiplied" (large: u32, small: u8, factor: u16) {
+  part = FineSum.of(F64(large) * 1e9)
+  all = part.plus(FineSum.of(F64(small)))
+  expect all.times(F64(factor)).without(part.times(F64(factor))) == F64(small) * F64(factor)
+}

@@ -48,6 +48,16 @@ pub fn Spread.merge(edit self, other: Spread) {
   @residual += other.residual
 }
 
+// The same draws, with each one's weight multiplied by `factor`.
+pub fn Spread.times(self, factor: F64) -> Spread {
+  Spread {
+    xx: @xx.times(factor),
+    xy: @xy.times(factor),
+    yy: @yy.times(factor),
+    residual: @residual * factor,
+  }
+}
+
 // Takes a spread of the draws that have both y and x, and adds those that have only one of them.
 // `all_y` is of every draw that has y, and `all_x` of every draw that has x.
 pub fn Spread.add_unpaired(edit self, all_y: Spread, all_x: Spread) {
