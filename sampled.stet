@@ -9,7 +9,7 @@ pub module
 
 import bytes { Bytes }
 import ./core/answer { is_fairly_judged, judge }
-import ./core/bundle { is_sampled, subtotals_by_label }
+import ./core/bundle { Subtotal, is_sampled, subtotals_by_label }
 import ./core/envelope
 import ./core/event as event_types
 import ./core/longest_odds { LongestOdds }
@@ -174,7 +174,36 @@ pub fn Tally.add_bundle(edit self, events: [Event], odds: Odds) fails NotFinite 
 
 // Takes in all of another tally's events and declarations, and keeps its own standards. The two
 // have to cover separate decisions to keep events, which it can't check.
-pub fn Tally.merge(edit self, other: Tally) fails TooLarge {
+//
+// `odds` are those at which the other tally was kept. If they aren't certain, its totals are scaled
+// up, its longest odds are lengthened, and all of it counts as one draw, as a bundle does.
+pub fn Tally.merge(edit self, other: Tally, odds: Odds = Odds.certain()) fails TooLarge {
+  if odds.is_certain() { @take_in(other) } else { @take_in(other.as_one_draw(odds)) }
+}
+
+// What this tally stands for, if one decision kept the whole of it at these odds.
+fn Tally.as_one_draw(self, odds: Odds) -> Tally {
+  var by_label = Map<Text, LabelTotals>(), subtotals = Map<Text, Subtotal>()
+  for label, totals in @by_label {
+    by_label[label] = LabelTotals {
+      count: totals.count.as_one_draw(odds),
+      sum: totals.sum.as_one_draw(odds),
+    }
+
+    subtotals[label] = Subtotal { count: totals.count.amount, sum: totals.sum.amount }
+  }
+
+  Tally {
+    standards: @standards,
+    by_label,
+    pairs: @pairs.as_one_draw(subtotals, odds),
+    longest_odds: @longest_odds.kept_at(odds),
+    declared_sampled: @declared_sampled,
+    has_seen_sampling: true,
+  }
+}
+
+fn Tally.take_in(edit self, other: Tally) fails TooLarge {
   claim succeeds == every label: Text {
     (old self).fits_with(other, label, :count) and (old self).fits_with(other, label, :sum)
   }

@@ -72,6 +72,64 @@ fn Between.add_draw(edit self, draw: Spreads) {
   }
 }
 
+// The same pairs as a single draw, for when one decision kept all of their bundles. It pairs every
+// label with every denominator, even if no bundle had both. `totals` are those of all the bundles.
+pub fn Pairs.as_one_draw(self, totals: Map<Text, Subtotal>, odds: Odds) -> Pairs {
+  var kept = Pairs.new()
+  for label, total in totals {
+    decision = Spreads.of_decision(total, total, odds.unit_variance())
+    kept.within_label[label] = @within_kept_by(decision, label, odds)
+  }
+
+  for denominator, _ in @by_denominator {
+    edit numerators = kept.by_denominator.get_or_insert(denominator, Map())
+    below = totals.get(denominator) else continue
+    for label, above in totals {
+      if label == denominator { continue }
+      decision = Spreads.of_decision(above, below, odds.unit_variance())
+      numerators[label] = @between_kept_by(decision, label, denominator, odds)
+    }
+  }
+
+  kept
+}
+
+// As in `Amount.kept_at`, what the earlier decisions add to the variance is scaled once.
+fn Pairs.within_kept_by(self, take decision: Spreads, label: Str, odds: Odds) -> Within {
+  for above in Measure.all {
+    earlier = @within(label, above).spread
+    decision.at(above, above.other()).merge(earlier.times(odds.scale()))
+  }
+
+  var kept = Within {}
+  kept.add_draw(decision)
+  kept
+}
+
+fn Pairs.between_kept_by(
+  self,
+  take decision: Spreads,
+  numerator: Str,
+  denominator: Str,
+  odds: Odds,
+) -> Between {
+  paired = @between(numerator, denominator)
+  for above in Measure.all {
+    for below in Measure.all {
+      var earlier = copy paired.by_measures[Int(above)][Int(below)].spread
+      earlier.add_unpaired(
+        @within(numerator, above).spread,
+        @within(denominator, below.other()).spread,
+      )
+      decision.at(above, below).merge(earlier.times(odds.scale()))
+    }
+  }
+
+  var kept = Between {}
+  kept.add_draw(decision)
+  kept
+}
+
 // A label stops being a denominator if either side recorded it without declaring it, since that
 // side can't say which labels were sampled with it.
 pub fn Pairs.merge(
@@ -133,7 +191,7 @@ pub fn Pairs.variance(self, numerator: Quantity, denominator: Quantity, ratio: F
   if numerator.label() == denominator.label() { return all_above.variance(ratio) }
 
   all_below = @within(denominator.label(), below.other())
-  paired = @by_denominator[denominator.label()].get(numerator.label()) else Between {}
+  paired = @between(numerator.label(), denominator.label())
   paired.by_measures[Int(above)][Int(below)].variance_with_unpaired(all_above, all_below, ratio)
 }
 
@@ -141,4 +199,9 @@ pub fn Pairs.variance(self, numerator: Quantity, denominator: Quantity, ratio: F
 fn Pairs.within(self, label: Str, numerator: Measure) -> Scatter {
   within = @within_label.get(label) else return Scatter.new()
   within.by_numerator[Int(numerator)]
+}
+
+// Two labels have no entry until they have been in such a bundle together.
+fn Pairs.between(self, numerator: Str, denominator: Str) -> Between {
+  @by_denominator[denominator].get(numerator) else Between {}
 }

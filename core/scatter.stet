@@ -10,7 +10,7 @@ import ./spread { Spread }
 import ./variance { Variance }
 
 pub type Scatter {
-  spread: Spread = Spread.new(),
+  pub readonly spread: Spread = Spread.new(),
   // The coefficients of the powers of (ratio - center), lowest first.
   quartic: [F64; 5] = [0.0; 5],
   // The sums of the squares of the variances that the draws add to each total by itself.

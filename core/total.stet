@@ -4,6 +4,7 @@ import bytes { Bytes }
 import ./amount { Amount }
 import ./answer { Estimate, Warning, estimate_around }
 import ./heaviest { Heaviest }
+import ./odds { Odds }
 import ./standards { Standards }
 import ./variance { Variance }
 
@@ -32,6 +33,13 @@ pub fn Total.add_draw(edit self, draw: Amount) {
   if draw.has_error { @uncertain_bundles += 1 }
   @squared_variances += draw.variance * draw.variance
   if draw.is_sampled { @heaviest.offer(draw.added_by_scaling().abs()) }
+}
+
+// The same total as a single draw, for when one decision kept all of its bundles.
+pub fn Total.as_one_draw(self, odds: Odds) -> Total {
+  var kept = Total.new()
+  kept.add_draw(@amount.kept_at(odds))
+  kept
 }
 
 // Whether the draws of the two would fit, and their exact total too.

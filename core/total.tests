@@ -1,5 +1,3 @@
-import ./odds { Odds }
-
 type OneIn = Int where 1 <= it <= 4
 
 fn total_of(draws: [(i8, OneIn)]) -> Total {

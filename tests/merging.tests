@@ -1,17 +1,7 @@
-import sampled { Answer, Event, Odds, Standards, Tally, TooLarge, Undeclared }
-import ./helpers { add_many, event, merged, reloaded }
+import sampled { Event, Odds, Standards, Tally, TooLarge, Undeclared }
+import ./helpers { add_many, doubled, event, failure_rate, merged, reloaded, tally_with }
 
 const failure = Event { labels: ["request", "failed"] }
-
-fn failure_rate(tally: Tally) -> Answer {
-  tally.ratio(:count("failed"), :count("request")) else panic("the test recorded requests")
-}
-
-fn tally_with(times: Int, repeated: Event, one_in: Int) -> Tally {
-  var tally = Tally.new()
-  add_many(edit tally, times, repeated, one_in)
-  tally
-}
 
 test "three tallies with too few draws are reliable together" {
   var host = Tally.new()
@@ -121,11 +111,6 @@ test "the receiver's labels come first, and then the other's new ones in their o
   ours = tally_with(1, Event { labels: ["m", "c"] }, one_in: 1)
   theirs = tally_with(1, Event { labels: ["z", "c", "a", "m"] }, one_in: 2)
   expect merged([ours, theirs]).labels() == ["m", "c", "z", "a"]
-}
-
-fn doubled(take tally: Tally, times: Int) -> Tally {
-  for _ in 0..times { tally.merge(copy tally) }
-  tally
 }
 
 test "a merge is refused if the draws would no longer fit" {
