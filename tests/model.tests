@@ -14,6 +14,26 @@ data Question { label: Label, is_sum: Bool }
 // The longest odds of a label, or of the whole tally if that's none, in two stages.
 data Declaration { label: Label?, first: OneIn, second: OneIn }
 
+// What the model knows of a bundle, or of a whole tally that was kept at odds.
+data Draw { rows: List<Kept>, one_in: Int }
+
+// An event of a draw. Its odds are those of all the stages within the draw. `groups` are the
+// bundles and tallies that it was kept with there, outermost first.
+data Kept { labels: List<Label>, halves: i8, one_in: Int, groups: List<Group> = [] }
+data Group { position: Int, one_in: Int }
+
+// A declaration, over all of its stages.
+data Longest { label: Label?, one_in: Int }
+
+fn draw_of(bundle: Bundle) -> Draw {
+  rows = bundle.rows.map(row => Kept { labels: row.labels, halves: row.halves, one_in: row.one_in })
+  Draw { rows, one_in: bundle.one_in }
+}
+
+fn longest_of(declaration: Declaration) -> Longest {
+  Longest { label: declaration.label, one_in: declaration.first * declaration.second }
+}
+
 // The minimums are low, so that short lists of bundles fall on both sides of them.
 table Caller | confidence: F64 | z: F64         | min_draws: Int | effective: Int? | max_heavy_share: F64 {
   lax        | 0.5             | 0.674489750196 | 2              | none            | 1.0
@@ -69,40 +89,55 @@ fn Question.ask(self, tally: Tally) -> Answer {
   if @is_sum { tally.sum(@label.name) } else { tally.count(@label.name) }
 }
 
-fn Question.of(self, row: Row) -> F64 {
+fn Question.of(self, row: Kept) -> F64 {
   if not row.labels.has(@label) { 0.0 } else if @is_sum { F64(row.halves) / 2.0 } else { 1.0 }
 }
 
-fn model_total(bundles: [Bundle], question: Question) -> F64 {
+fn model_total(bundles: [Draw], question: Question) -> F64 {
   bundles.sum(bundle => bundle.rows.sum(row => question.of(row) * F64(bundle.one_in * row.one_in)))
 }
 
+// The odds of the decisions within a draw that kept both of two events.
+fn shared_odds(first: Kept, second: Kept) -> Int {
+  var one_in = 1
+  for depth, group in first.groups {
+    if second.groups.get(depth) != group { break }
+    one_in *= group.one_in
+  }
+
+  one_in
+}
+
+fn quarters(value: F64) -> i128 { i128((4.0 * value).to_int() else panic("it's small")) }
+
 // The sum over pairs of (1 / (p_i × p_j) - 1 / p_ij) × y_i × y_j, where p_ij is the chance that
-// both are kept. A pair from different bundles adds nothing.
-fn model_variance(bundles: [Bundle], value: fn(Row) -> F64) -> F64 {
-  var variance = 0.0
+// both are kept. A pair from different bundles adds nothing. Each value is a whole number of
+// quarters, so terms that cancel leave exactly zero.
+fn model_variance(bundles: [Draw], value: fn(Kept) -> F64) -> F64 {
+  var sixteenths = i128(0)
   for bundle in bundles {
+    values = bundle.rows.map(row => quarters(value(row)))
     for i, first in bundle.rows {
       for j, second in bundle.rows {
         if_independent = bundle.one_in * first.one_in * bundle.one_in * second.one_in
-        both = bundle.one_in * first.one_in * (if i == j { 1 } else { second.one_in })
-        variance += F64(if_independent - both) * value(first) * value(second)
+        in_common = bundle.one_in * (if i == j { first.one_in } else { shared_odds(first, second) })
+        sixteenths += i128(if_independent - if_independent / in_common) * values[i] * values[j]
       }
     }
   }
 
-  variance
+  F64(sixteenths) / 16.0
 }
 
-fn model_recorded(bundles: [Bundle], question: Question) -> F64 {
+fn model_recorded(bundles: [Draw], question: Question) -> F64 {
   bundles.sum(bundle => bundle.rows.sum(row => question.of(row)))
 }
 
-fn model_margin(bundles: [Bundle], question: Question, caller: Caller) -> F64 {
+fn model_margin(bundles: [Draw], question: Question, caller: Caller) -> F64 {
   caller.z * model_variance(bundles, row => question.of(row)).sqrt()
 }
 
-fn model_is_dominated(bundles: [Bundle], question: Question, caller: Caller) -> Bool {
+fn model_is_dominated(bundles: [Draw], question: Question, caller: Caller) -> Bool {
   added = bundles.map(
     bundle => (model_total([bundle], question) - model_recorded([bundle], question)).abs()
   )
@@ -111,7 +146,7 @@ fn model_is_dominated(bundles: [Bundle], question: Question, caller: Caller) -> 
 }
 
 // What each bundle adds to a total's variance, leaving out those that add nothing.
-fn model_draws(bundles: [Bundle], value: fn(Row) -> F64) -> List<F64> {
+fn model_draws(bundles: [Draw], value: fn(Kept) -> F64) -> List<F64> {
   bundles.map(bundle => model_variance([bundle], value)).filter(variance => variance > 0.0)
 }
 
@@ -122,7 +157,7 @@ fn equal_draws_worth(variances: [F64]) -> Int {
   (1.000001 / variances.sum(part => (part / whole).powi(2))).to_int() else panic("it's small")
 }
 
-fn model_longest(declared: [Declaration], label: Label) -> Declaration? {
+fn model_longest(declared: [Longest], label: Label) -> Longest? {
   own = declared.filter(declaration => declaration.label == label)
   applying = if own.is_empty() {
     declared.filter(declaration => declaration.label is none)
@@ -130,23 +165,20 @@ fn model_longest(declared: [Declaration], label: Label) -> Declaration? {
     own
   }
 
-  applying.max_by(declaration => declaration.first * declaration.second)
+  applying.max_by(declaration => declaration.one_in)
 }
 
 // An event with only this label, kept by itself at its longest odds, if they're declared and aren't
 // certain.
-fn imagined_bundle(declared: [Declaration], label: Label) -> Bundle? {
+fn imagined_bundle(declared: [Longest], label: Label) -> Draw? {
   longest = try model_longest(declared, label)
-  if longest.first * longest.second == 1 { return none }
-  Bundle {
-    rows: [Row { labels: [label], halves: 0, one_in: longest.second }],
-    one_in: longest.first,
-  }
+  if longest.one_in == 1 { return none }
+  Draw { rows: [Kept { labels: [label], halves: 0, one_in: 1 }], one_in: longest.one_in }
 }
 
 fn model_may_have_missed(
-  bundles: [Bundle],
-  declared: [Declaration],
+  bundles: [Draw],
+  declared: [Longest],
   label: Label,
   caller: Caller,
 ) -> Bool {
@@ -156,7 +188,7 @@ fn model_may_have_missed(
   effective_draws < caller.min_effective_draws()
 }
 
-fn model_is_sampled(bundles: [Bundle], declared: [Declaration], label: Label) -> Bool {
+fn model_is_sampled(bundles: [Draw], declared: [Longest], label: Label) -> Bool {
   if imagined_bundle(declared, label) is not none { return true }
 
   // A label that never arrived may have been dropped, if anything could have been.
@@ -171,7 +203,7 @@ fn model_is_sampled(bundles: [Bundle], declared: [Declaration], label: Label) ->
 }
 
 // A total's draws, and its effective draws.
-fn model_draw_counts(bundles: [Bundle], declared: [Declaration], question: Question) -> (Int, Int) {
+fn model_draw_counts(bundles: [Draw], declared: [Longest], question: Question) -> (Int, Int) {
   if not model_is_sampled(bundles, declared, question.label) {
     labeled = bundles.count(bundle => bundle.rows.any(row => row.labels.has(question.label)))
     return (labeled, labeled)
@@ -188,8 +220,8 @@ fn expect_matches(estimate: Estimate, value: F64, variance: F64) {
 
 fn expect_total_matches(
   tally: Tally,
-  bundles: [Bundle],
-  declared: [Declaration],
+  bundles: [Draw],
+  declared: [Longest],
   question: Question,
   caller: Caller,
 ) {
@@ -216,8 +248,8 @@ fn expect_total_matches(
 
 fn expect_ratio_matches(
   tally: Tally,
-  bundles: [Bundle],
-  declared: [Declaration],
+  bundles: [Draw],
+  declared: [Longest],
   above: Question,
   below: Question,
   caller: Caller,
@@ -280,8 +312,9 @@ test "counts and sums match the model" (
   question: Question,
   caller: Caller,
 ) {
-  expect_total_matches(tally_of(bundles, caller), bundles, [], question, caller)
-  expect_total_matches(tally_of(bundles, caller, declared), bundles, declared, question, caller)
+  (draws, longest) = (bundles.map(draw_of), declared.map(longest_of))
+  expect_total_matches(tally_of(bundles, caller), draws, [], question, caller)
+  expect_total_matches(tally_of(bundles, caller, declared), draws, longest, question, caller)
 }
 
 test "ratios match the model" (
@@ -291,8 +324,9 @@ test "ratios match the model" (
   below: Question,
   caller: Caller,
 ) {
-  expect_ratio_matches(tally_of(bundles, caller), bundles, [], above, below, caller)
-  expect_ratio_matches(tally_of(bundles, caller, declared), bundles, declared, above, below, caller)
+  (draws, longest) = (bundles.map(draw_of), declared.map(longest_of))
+  expect_ratio_matches(tally_of(bundles, caller), draws, [], above, below, caller)
+  expect_ratio_matches(tally_of(bundles, caller, declared), draws, longest, above, below, caller)
 }
 
 // Generated bundles seldom share an error evenly enough to reach a minimum, so these are more
@@ -315,7 +349,7 @@ fn any_declaration(edit rng: random.Rng) -> Declaration {
   }
 }
 
-fn expect_all_match(tally: Tally, bundles: [Bundle], declared: [Declaration], caller: Caller) {
+fn expect_all_match(tally: Tally, bundles: [Draw], declared: [Longest], caller: Caller) {
   questions = Label.all.flat_map(label => [false, true].map(is_sum => Question { label, is_sum }))
   for above in questions {
     expect_total_matches(tally, bundles, declared, above, caller)
@@ -332,7 +366,8 @@ test "every question matches the model on bundles that are alike" {
     List.filled_by(4 + 2 * seed, _ => similar_bundle(edit rng, if seed % 2 == 0 { 5 } else { -12 }))
   caller = each(Caller.all)
   declared = List.filled_by(each(0, 3), _ => any_declaration(edit rng))
-  expect_all_match(tally_of(bundles, caller, declared), bundles, declared, caller)
+  tally = tally_of(bundles, caller, declared)
+  expect_all_match(tally, bundles.map(draw_of), declared.map(longest_of), caller)
 }
 
 test "a count rests on its sampled bundles, or on all of them if none was sampled" (
@@ -347,40 +382,73 @@ test "a count rests on its sampled bundles, or on all of them if none was sample
   expect draws == if uncertain > 0 { uncertain } else { labeled }
 }
 
-// What one tally was told. For a merged one, that's all the events and the combined declarations.
 data Host { bundles: List<Bundle>, declared: List<Declaration>, caller: Caller }
 
-fn model_merge(receiver: Host, other: Host) -> Host {
+// What one tally was told. For a merged one, that's all the events and the combined declarations.
+data Told { bundles: List<Draw>, declared: List<Longest>, caller: Caller }
+
+fn Host.told(self) -> Told {
+  Told { bundles: @bundles.map(draw_of), declared: @declared.map(longest_of), caller: @caller }
+}
+
+// One more decision keeps all of its events, and lengthens all that it declared.
+fn Told.kept_at(self, one_in: Int) -> Told {
+  if one_in == 1 { return self }
+
+  var rows = List<Kept>()
+  for position, bundle in @bundles {
+    for row in bundle.rows {
+      groups = [Group { position, one_in: bundle.one_in }] + row.groups
+      rows.push(Kept { ..row, one_in: bundle.one_in * row.one_in, groups })
+    }
+  }
+
+  declared = @declared.map(longest => Longest { ..longest, one_in: longest.one_in * one_in })
+  Told { bundles: [Draw { rows, one_in }], declared, caller: @caller }
+}
+
+fn model_merge(receiver: Told, other: Told) -> Told {
   both = receiver.declared + other.declared
   var declared = both.filter(declaration => declaration.label is none)
   for label in Label.all {
     if not both.any(declaration => declaration.label == label) { continue }
     for host in [receiver, other] {
       if model_longest(host.declared, label) is some(longest) {
-        declared.push(Declaration { ..longest, label })
+        declared.push(Longest { ..longest, label })
       }
     }
   }
 
-  Host { bundles: receiver.bundles + other.bundles, declared, caller: receiver.caller }
+  Told { bundles: receiver.bundles + other.bundles, declared, caller: receiver.caller }
 }
 
-// Merges them in a random order and grouping, and compares every answer after each merge.
-fn expect_merges_match(take hosts: List<Host>, edit rng: random.Rng) {
+// Merges them in a random order and grouping, each at odds of up to 1 in `longest`, and compares
+// every answer after each merge.
+fn expect_merges_match(hosts: [Host], edit rng: random.Rng, longest: Int) {
   var tallies = hosts.map(host => tally_of(host.bundles, host.caller, host.declared))
-  while hosts.size > 1 {
-    from = rng.below(hosts.size)
-    (other_host, other) = (hosts.remove(from), tallies.remove(from))
-    to = rng.below(hosts.size)
-    hosts[to] = model_merge(hosts[to], other_host)
-    tallies[to].merge(other)
-    expect_all_match(tallies[to], hosts[to].bundles, hosts[to].declared, hosts[to].caller)
+  var told = hosts.map(host => host.told())
+  while told.size > 1 {
+    from = rng.below(told.size)
+    (other_told, other) = (told.remove(from), tallies.remove(from))
+    to = rng.below(told.size)
+    one_in = 1 + rng.below(longest)
+    told[to] = model_merge(told[to], other_told.kept_at(one_in))
+    tallies[to].merge(other, Odds.one_in(one_in))
+    expect_all_match(tallies[to], told[to].bundles, told[to].declared, told[to].caller)
   }
 }
 
 test "merged tallies match the model, in any order and grouping" (hosts: [Host; 4], seed: u64) {
   var rng = random.new(seed)
-  expect_merges_match(hosts.map(host => host), edit rng)
+  expect_merges_match(hosts, edit rng, longest: 1)
+}
+
+test "tallies kept at odds match the model, in any order and grouping" (
+  hosts: [Host; 4],
+  seed: u64,
+) {
+  var rng = random.new(seed)
+  expect_merges_match(hosts, edit rng, longest: 4)
 }
 
 test "merged tallies match the model on bundles that are alike" {
@@ -395,5 +463,28 @@ test "merged tallies match the model on bundles that are alike" {
     caller: Caller.all[rng.below(Caller.all.size)],
   })
 
-  expect_merges_match(hosts, edit rng)
+  expect_merges_match(hosts, edit rng, longest: 1)
+}
+
+test "many tallies kept at odds match the model on bundles that are alike" {
+  seed = each(0..24)
+  var rng = random.new(u64(seed))
+  caller = Caller.all[seed % Caller.all.size]
+  var tally = tally_of([], caller), told = Told { bundles: [], declared: [], caller }
+  for _ in 0..4 + seed {
+    host = Host {
+      bundles: List.filled_by(
+        3,
+        _ => similar_bundle(edit rng, if seed % 2 == 0 { 5 } else { -12 }),
+      ),
+      declared: List.filled_by(Int(rng.chance(0.1)), _ => any_declaration(edit rng)),
+      caller,
+    }
+
+    one_in = 3 + rng.below(2)
+    told = model_merge(told, host.told().kept_at(one_in))
+    tally.merge(tally_of(host.bundles, caller, host.declared), Odds.one_in(one_in))
+  }
+
+  expect_all_match(tally, told.bundles, told.declared, caller)
 }
