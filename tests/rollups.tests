@@ -127,3 +127,20 @@ test "tallies answer as if they'd been told everything directly" (
     expect_answers_as_told(tallies[host], told[host], host)
   }
 }
+
+test "a kept tally of single events answers as a bundle of thinned ones, whatever each declared" (
+  receiver: Told,
+  declarations: Told,
+  rows: List<Row>,
+  later: Bundle,
+) {
+  singles = rows.map(row => Bundle { rows: [Row { ..row, one_in: 1 }], one_in: row.one_in })
+  var tally = told_directly(receiver, 0)
+  tally.merge(told_directly(Told { ..declarations, bundles: singles }, 1), Odds.one_in(3))
+  var told = receiver.joined(Told { ..declarations, bundles: [Bundle { rows, one_in: 3 }] })
+  expect_answers_as_told(tally, told, 0)
+
+  record(edit tally, later)
+  told.bundles.push(later)
+  expect_answers_as_told(tally, told, 0)
+}

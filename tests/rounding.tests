@@ -229,3 +229,32 @@ test "a ratio's error doesn't depend on the order of events or merges, at any si
     }
   }
 }
+
+test "an offset doesn't change a mean's error over tallies that were kept at odds" {
+  offset = Int.pow(10, each(0..=12))
+  var plain = Tally.new(), shifted = Tally.new()
+  for n in 1..=40 {
+    run = Run { times: n, value: n * n % 100, chance: 0.3 }
+    plain.merge(tally_of_run(run, 0), Odds.fraction(7, 100 + n))
+    shifted.merge(tally_of_run(run, offset), Odds.fraction(7, 100 + n))
+  }
+
+  expected = plain.average("time")?.even_if_unreliable().standard_error else panic("it has events")
+  allowance = 1e-9 * expected + 4.0 * F64.epsilon() * F64(offset)
+  for found in [shifted.average("time"), shifted.ratio(:sum("time"), :count("request"))] {
+    expect found is some(mean)
+      and mean.even_if_unreliable().standard_error.is_near(expected, allowance)
+  }
+}
+
+test "keeping tallies at odds doesn't give equal values a spread" {
+  var fleet = Tally.new()
+  for n in 0..100 {
+    host = tally_of_run(Run { times: 20 + n % 3, value: 0, chance: 0.3 }, 1_800_000_000_000)
+    fleet.merge(host, Odds.fraction(7, 1000 + n))
+  }
+
+  for found in [fleet.average("time"), fleet.ratio(:sum("time"), :count("request"))] {
+    expect found?.warnings() == [:no_spread]
+  }
+}

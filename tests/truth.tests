@@ -34,22 +34,55 @@ fn offer_bundle(edit outcomes: List<Outcome<Tally>>, one_in: Int, events: [(Int,
   }
 }
 
-test "over every possible sample, a sum and its variance average to the truth" {
-  var outcomes: List<Outcome<Tally>> = [Outcome { chance: 1.0, kept: Tally.new() }]
-  offer_bundle(edit outcomes, 10, [(5, 1), (7, 3), (-2, 2)])
-  offer_bundle(edit outcomes, 1, [(11, 1), (4, 5)])
-  offer_bundle(edit outcomes, 3, [(20, 4), (1, 4)])
+fn offer_tally(edit outcomes: List<Outcome<Tally>>, one_in: Int, offered: [Outcome<Tally>]) {
+  for before in replace(edit outcomes, []) {
+    chance = before.chance / F64(one_in)
+    outcomes.push(Outcome { chance: before.chance - chance, kept: before.kept })
+    for other in offered {
+      var tally = before.kept
+      tally.merge(other.kept, Odds.one_in(one_in))
+      outcomes.push(Outcome { chance: chance * other.chance, kept: tally })
+    }
+  }
+}
 
+fn nothing_offered() -> List<Outcome<Tally>> { [Outcome { chance: 1.0, kept: Tally.new() }] }
+
+fn expect_unbiased(outcomes: [Outcome<Tally>], truth: F64) {
   var mean = 0.0, real_variance = 0.0, stated_variance = 0.0
   for outcome in outcomes {
     sum = outcome.kept.sum("a").even_if_unreliable()
     mean += outcome.chance * sum.value
-    real_variance += outcome.chance * (sum.value - 46.0).powi(2)
+    real_variance += outcome.chance * (sum.value - truth).powi(2)
     stated_variance += outcome.chance * sum.standard_error.powi(2)
   }
 
-  expect is_close(mean, 46.0)
+  expect is_close(mean, truth)
   expect is_close(stated_variance, real_variance)
+}
+
+test "over every possible sample, a sum and its variance average to the truth" {
+  var outcomes = nothing_offered()
+  offer_bundle(edit outcomes, 10, [(5, 1), (7, 3), (-2, 2)])
+  offer_bundle(edit outcomes, 1, [(11, 1), (4, 5)])
+  offer_bundle(edit outcomes, 3, [(20, 4), (1, 4)])
+  expect_unbiased(outcomes, 46.0)
+}
+
+test "a sum and its variance average to the truth when tallies are sampled, and then sampled again" {
+  var host = nothing_offered()
+  offer_bundle(edit host, 10, [(5, 1), (7, 3)])
+  offer_bundle(edit host, 1, [(11, 1), (-4, 5)])
+
+  var region = nothing_offered()
+  offer_tally(edit region, 3, host)
+  offer_bundle(edit region, 2, [(20, 1)])
+
+  var fleet = nothing_offered()
+  offer_bundle(edit fleet, 4, [(1, 1)])
+  offer_tally(edit fleet, 5, region)
+  offer_tally(edit fleet, 2, host)
+  expect_unbiased(fleet, 59.0)
 }
 
 // A trace's queries are all slow or all fast, which is what makes bundles matter.
@@ -130,4 +163,45 @@ test "on about 200 draws, 95% of ranges hold the truth, and nine answers in ten 
 test "on about 400 draws, 95% of answers are reliable and hold the truth" {
   set_time_limit(120s)
   for counted in scores(8000) { expect 460 <= counted.both <= 490 }
+}
+
+// A host's queries are all slow or all fast, and are recorded apart from its requests.
+fn make_host(edit rng: random.Rng) -> List<Event> {
+  pace = 1 + rng.below(50)
+  requests = List.filled(2 + rng.below(3), Event { labels: ["request"] })
+  requests + List.filled(4 + rng.below(4), Event { labels: ["query"], value: :whole(pace) })
+}
+
+fn sample_hosts(hosts: [List<Event>], edit rng: random.Rng) -> Tally {
+  var fleet = Tally.new()
+  for events in hosts {
+    if rng.below(10) != 0 { continue }
+    var host = Tally.new()
+    host.declare_denominator("request")
+    for event in events {
+      if rng.chance(0.5) { host.add(event, Odds.one_in(2)) }
+    }
+
+    fleet.merge(host, Odds.one_in(10))
+  }
+
+  fleet
+}
+
+test "on about 300 kept tallies, 95% of ranges hold the truth, and nine answers in ten are reliable" {
+  set_time_limit(120s)
+  var rng = random.new(1)
+  hosts = List.filled_by(3000, _ => make_host(edit rng))
+  requests = F64(hosts.sum(events => events.count(event => event.labels.has("request"))))
+  queries = F64(hosts.sum(events => events.size)) - requests
+  time = hosts.sum(events => events.sum(event => event.value.to_float()))
+  fleets = List.filled_by(500, _ => sample_hosts(hosts, edit rng))
+  for counted in [
+    score(fleets.map(fleet => some(fleet.count("query"))), queries),
+    score(fleets.map(fleet => some(fleet.sum("query"))), time),
+    score(fleets.map(fleet => fleet.average("query")), time / queries),
+    score(fleets.map(fleet => fleet.ratio(:sum("query"), :count("request"))), time / requests),
+  ] {
+    expect 460 <= counted.covering <= 490 and counted.reliable >= 450
+  }
 }
