@@ -35,6 +35,7 @@ fn main() {
   var day = Tally.new()
   timed("merging those labels into an empty tally", () => day.merge(tally))
   timed("merging them again", () => day.merge(tally))
+  timed("merging them at 1 in 1000", () => day.merge(tally, odds))
 
   var saved = List<u8>()
   timed("saving them", () => { saved = day.save() })
@@ -45,6 +46,10 @@ fn main() {
   for n in 0..100 { minute.add(request(n, n), odds) }
   timed("10,000 merges of 100 routes into those labels", () => {
     for _ in 0..10_000 { day.merge(minute) }
+  })
+
+  timed("the same merges at 1 in 1000", () => {
+    for _ in 0..10_000 { day.merge(minute, odds) }
   })
 }
 

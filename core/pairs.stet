@@ -95,25 +95,27 @@ pub fn Pairs.as_one_draw(self, totals: Map<Text, Subtotal>, odds: Odds) -> Pairs
 }
 
 // As in `Amount.kept_at`, what the earlier decisions add to the variance is scaled once.
-fn Pairs.within_kept_by(self, take decision: Spreads, label: Str, odds: Odds) -> Within {
+fn Pairs.within_kept_by(self, decision: Spreads, label: Str, odds: Odds) -> Within {
+  var draw = copy decision
   for above in Measure.all {
     earlier = @within(label, above).spread
-    decision.at(above, above.other()).merge(earlier.times(odds.scale()))
+    draw.at(above, above.other()).merge(earlier.times(odds.scale()))
   }
 
   var kept = Within {}
-  kept.add_draw(decision)
+  kept.add_draw(draw)
   kept
 }
 
 fn Pairs.between_kept_by(
   self,
-  take decision: Spreads,
+  decision: Spreads,
   numerator: Str,
   denominator: Str,
   odds: Odds,
 ) -> Between {
   paired = @between(numerator, denominator)
+  var draw = copy decision
   for above in Measure.all {
     for below in Measure.all {
       var earlier = copy paired.by_measures[Int(above)][Int(below)].spread
@@ -121,12 +123,12 @@ fn Pairs.between_kept_by(
         @within(numerator, above).spread,
         @within(denominator, below.other()).spread,
       )
-      decision.at(above, below).merge(earlier.times(odds.scale()))
+      draw.at(above, below).merge(earlier.times(odds.scale()))
     }
   }
 
   var kept = Between {}
-  kept.add_draw(decision)
+  kept.add_draw(draw)
   kept
 }
 
