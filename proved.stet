@@ -15,7 +15,7 @@ pub type Call =
   | declare_default_longest_odds(Odds)
   | add(Event, Odds)
   | add_bundle(List<Event>, Odds)
-  | merge(History)
+  | merge(History, Odds)
 
 // All that a tally has been told. The caller carries on after a call that's refused. A refused
 // merge isn't listed, and nor is saving and loading, since `Tally.merge` and `reloaded` claim that
@@ -48,6 +48,9 @@ pub fn total_after(history: History, quantity: Quantity) -> Answer {
       and not has_uncertain_odds(calls, label)
       and (draws > 0 or is_unsampled(calls) or has_odds(calls, label))
   }
+
+  // A label that was recorded in a tally kept at uncertain odds is never called exact.
+  claim if is_in_kept_tally(calls, label) { result.even_if_unreliable().exact is none }
 
   claim is_judged(result, history, quantity, quantity)
 
@@ -162,19 +165,11 @@ fn replay(history: History, first: Quantity, second: Quantity) -> Tally {
     spec before = tally
     spec earlier = history.calls[..at]
     prove identical(history.calls[..at + 1], earlier + [call])
-    if call is :merge(other_history) {
+    if call is :merge(other_history, odds) {
       other = replay(other_history, first, second)
-      tally.merge(other) catch _ { panic("a history lists no refused merge") }
-      proof merge_keeps_holding(before, other, tally, earlier, call, first.label(), first.measure())
-      proof merge_keeps_holding(
-        before,
-        other,
-        tally,
-        earlier,
-        call,
-        second.label(),
-        second.measure(),
-      )
+      tally.merge(other, odds) catch _ { panic("a history lists no refused merge") }
+      proof merge_keeps_holding(before, other, tally, earlier, other_history, odds, first)
+      proof merge_keeps_holding(before, other, tally, earlier, other_history, odds, second)
     } else {
       make(call, edit tally)
       proof call_keeps_holding(before, tally, earlier, call, first.label(), first.measure())
@@ -186,7 +181,7 @@ fn replay(history: History, first: Quantity, second: Quantity) -> Tally {
 }
 
 fn make(call: Call, edit tally: Tally) {
-  proved require call is not :merge(_)
+  proved require call is not :merge(_, _)
 
   claim identical(tally.standards, (old tally).standards)
   claim every label: Text {
@@ -201,7 +196,7 @@ fn make(call: Call, edit tally: Tally) {
     :declare_default_longest_odds(odds) => tally.declare_default_longest_odds(odds)
     :add(event, odds) => tally.add(event, odds) catch _ {}
     :add_bundle(events, odds) => tally.add_bundle(events, odds) catch _ {}
-    :merge(_) => never
+    :merge(_, _) => never
   }
 }
 
@@ -213,7 +208,7 @@ proof fn call_keeps_holding(
   label: Str,
   measure: Measure,
 ) {
-  require call is not :merge(_)
+  require call is not :merge(_, _)
   require holds(before, earlier, label, measure)
     and has_followed(before, after, call, label, measure)
 
@@ -229,22 +224,52 @@ proof fn merge_keeps_holding(
   other: Tally,
   after: Tally,
   earlier: [Call],
-  call: Call,
-  label: Str,
-  measure: Measure,
+  history: History,
+  odds: Odds,
+  quantity: Quantity,
 ) {
-  require holds(before, earlier, label, measure)
-  require call is :merge(history) and holds(other, history.calls, label, measure)
-  require after.has_seen_sampling == (before.has_seen_sampling or other.has_seen_sampling)
-  require after.has_total_of(before, other, label, measure)
-  require after.has_declarations_of(before, other, label)
+  spec label = quantity.label()
+  spec measure = quantity.measure()
+  spec calls = earlier + [Call.merge(history, odds)]
 
-  claim holds(after, earlier + [call], label, measure)
+  require holds(before, earlier, label, measure) and holds(other, history.calls, label, measure)
+  require after.has_seen_sampling
+    == (before.has_seen_sampling or other.has_seen_sampling or not odds.is_certain())
+  require after.has_merged(before, other, odds, label, measure)
+  require after.has_declarations_of(before, other, odds, label)
 
-  prove identical((earlier + [call])[..earlier.size], earlier)
-  prove call is :merge(history)
-    and identical(all_calls(earlier + [call]), all_calls(earlier) + all_calls(history.calls))
-  prove holds_odds(after, earlier + [call], label)
+  claim holds(after, calls, label, measure)
+
+  prove identical(calls[..earlier.size], earlier)
+  prove identical(all_calls(calls), all_calls(earlier) + all_calls(history.calls))
+  merge_keeps_odds(before, other, after, earlier, history, odds, label)
+}
+
+proof fn merge_keeps_odds(
+  before: Tally,
+  other: Tally,
+  after: Tally,
+  earlier: [Call],
+  history: History,
+  odds: Odds,
+  label: Str,
+) {
+  spec calls = earlier + [Call.merge(history, odds)]
+
+  require holds_odds(before, earlier, label) and holds_odds(other, history.calls, label)
+  require after.has_declarations_of(before, other, odds, label)
+
+  claim holds_odds(after, calls, label)
+
+  prove identical(calls[..earlier.size], earlier)
+  prove identical(all_calls(calls), all_calls(earlier) + all_calls(history.calls))
+  prove has_own_odds(calls, label)
+    == (has_own_odds(earlier, label) or has_own_odds(history.calls, label))
+  prove has_default_odds(calls) == (has_default_odds(earlier) or has_default_odds(history.calls))
+  prove has_uncertain_default_odds(calls)
+    == (has_uncertain_default_odds(earlier)
+      or has_uncertain_default_odds(history.calls)
+      or (not odds.is_certain() and has_default_odds(history.calls)))
 }
 
 spec fn has_followed(
@@ -281,9 +306,14 @@ spec fn holds(tally: Tally, calls: [Call], label: Str, measure: Measure) -> Bool
   exact = tally.exact_total(label, measure)
   tally.bundles_in(label, measure) == bundles_with(calls, label)
     and tally.has_sampled_event(label, measure) == has_sampled_event(calls, label)
-    and fewest_uncertain(calls, label, measure) <= tally.uncertain_bundles_in(label, measure)
+    and 0 <= fewest_uncertain(calls, label, measure) <= tally.uncertain_bundles_in(label, measure)
     and tally.uncertain_bundles_in(label, measure) <= most_uncertain(calls, label, measure)
     and tally.has_recorded(label) == (bundles_with(calls, label) > 0)
+    and tally.has_recorded(label) == is_recorded(calls, label)
+    and tally.has_error(label, measure) == (tally.uncertain_bundles_in(label, measure) > 0)
+    and (measure == :sum
+      or tally.has_error(label, measure)
+      or (exact is some(count) and count >= bundles_with(calls, label)))
     and tally.is_denominator(label) == is_declared_in_time(calls, label)
     and tally.has_seen_sampling == not is_unsampled(calls)
     and tally.declared_sampled.has(label) == is_declared_sampled(calls, label)
@@ -339,15 +369,52 @@ spec fn most_draws(calls: [Call], quantity: Quantity) -> Int {
 }
 
 spec fn fewest_uncertain(calls: [Call], label: Str, measure: Measure) -> Int {
-  all_calls(calls).count(call => must_add_error(call.events(), call.odds(), label, measure))
+  calls.sum(call => match call {
+    :merge(other, odds) if odds.is_certain() => fewest_uncertain(other.calls, label, measure)
+    :merge(other, _) => Int(
+      fewest_uncertain(other.calls, label, measure) > 0
+        or (measure == :count and is_recorded(other.calls, label))
+        or (is_all_certain_and_whole(other.calls, label, measure)
+          and true_total(other.calls, label, measure) != 0)
+    )
+    else => Int(must_add_error(call.events(), call.odds(), label, measure))
+  })
 }
 
 spec fn most_uncertain(calls: [Call], label: Str, measure: Measure) -> Int {
-  all_calls(calls).count(call => may_add_error(call.events(), call.odds(), label, measure))
+  calls.sum(call => match call {
+    :merge(other, odds) if odds.is_certain() => most_uncertain(other.calls, label, measure)
+    :merge(other, _) => Int(
+      not is_all_certain_and_whole(other.calls, label, measure)
+        or true_total(other.calls, label, measure) != 0
+    )
+    else => Int(may_add_error(call.events(), call.odds(), label, measure))
+  })
 }
 
 spec fn has_sampled_event(calls: [Call], label: Str) -> Bool {
   all_calls(calls).any(call => samples_label(call.events(), call.odds(), label))
+    or is_in_kept_tally(calls, label)
+}
+
+// Whether any tally was merged at uncertain odds, at any depth.
+spec fn has_kept_tally(calls: [Call]) -> Bool {
+  calls.any(
+    call => call is :merge(other, odds) and (not odds.is_certain() or has_kept_tally(other.calls))
+  )
+}
+
+// Whether one of those had recorded the label.
+spec fn is_in_kept_tally(calls: [Call], label: Str) -> Bool {
+  calls.any(call => match call {
+    :merge(other, odds) if odds.is_certain() => is_in_kept_tally(other.calls, label)
+    :merge(other, _) => is_recorded(other.calls, label)
+    else => false
+  })
+}
+
+spec fn is_recorded(calls: [Call], label: Str) -> Bool {
+  all_calls(calls).any(call => has_label(call.events(), label))
 }
 
 // Whether any of the label's events may have been dropped.
@@ -367,7 +434,7 @@ spec fn seems_sampled(calls: [Call], label: Str) -> Bool {
 
 // The calls that were made on a tally, and on all of those that it took in.
 spec fn all_calls(calls: [Call]) -> [Call] {
-  calls.flat_map(call => if call is :merge(other) { all_calls(other.calls) } else { [call] })
+  calls.flat_map(call => if call is :merge(other, _) { all_calls(other.calls) } else { [call] })
 }
 
 // The bundle that a call records. A declaration records nothing, and nor does a refused call.
@@ -425,14 +492,16 @@ spec fn has_own_odds(calls: [Call], label: Str) -> Bool {
 spec fn has_own_uncertain_odds(calls: [Call], label: Str) -> Bool {
   last = calls.last() else return false
   earlier = calls[..calls.size - 1]
-  :merge(other) = last else return has_own_uncertain_odds(earlier, label)
+  :merge(other, odds) = last else return has_own_uncertain_odds(earlier, label)
     or is_uncertain(last.odds_declared_for(label))
 
-  // If just one side of a merge has odds of its own, the other's default joins them.
+  // If just one side of a merge has odds of its own, the other's default joins them. Whichever
+  // odds the other side gives are uncertain if the merge's are.
   has_own_uncertain_odds(earlier, label)
     or has_own_uncertain_odds(other.calls, label)
     or takes_uncertain_default(earlier, other.calls, label)
     or takes_uncertain_default(other.calls, earlier, label)
+    or (not odds.is_certain() and has_odds(other.calls, label) and has_own_odds(calls, label))
 }
 
 spec fn takes_uncertain_default(calls: [Call], from: [Call], label: Str) -> Bool {
@@ -444,7 +513,11 @@ spec fn has_default_odds(calls: [Call]) -> Bool {
 }
 
 spec fn has_uncertain_default_odds(calls: [Call]) -> Bool {
-  all_calls(calls).any(call => is_uncertain(call.default_odds()))
+  calls.any(call => match call {
+    :merge(other, odds) if odds.is_certain() => has_uncertain_default_odds(other.calls)
+    :merge(other, _) => has_default_odds(other.calls)
+    else => is_uncertain(call.default_odds())
+  })
 }
 
 // Whether the label was declared as a denominator, and before its first event in each tally that
@@ -452,7 +525,7 @@ spec fn has_uncertain_default_odds(calls: [Call]) -> Bool {
 spec fn is_declared_in_time(calls: [Call], label: Str) -> Bool {
   last = calls.last() else return false
   earlier = calls[..calls.size - 1]
-  if last is :merge(other) {
+  if last is :merge(other, _) {
     (ours, theirs) = (is_declared_in_time(earlier, label), is_declared_in_time(other.calls, label))
     return (ours or theirs)
       and (ours or bundles_with(earlier, label) == 0)
@@ -467,18 +540,25 @@ spec fn is_declared_sampled(calls: [Call], label: Str) -> Bool {
   all_calls(calls).any(call => call.declares_sampled(label))
 }
 
+// A tally that was kept at uncertain odds is one bundle.
 spec fn bundles_with(calls: [Call], label: Str) -> Int {
-  all_calls(calls).count(call => has_label(call.events(), label))
+  calls.sum(call => match call {
+    :merge(other, odds) if odds.is_certain() => bundles_with(other.calls, label)
+    :merge(other, _) => Int(is_recorded(other.calls, label))
+    else => Int(has_label(call.events(), label))
+  })
 }
 
 spec fn true_total(calls: [Call], label: Str, measure: Measure) -> Int {
   all_calls(calls).sum(call => whole_total(call.events(), label, measure))
 }
 
-spec fn is_unsampled(calls: [Call]) -> Bool { all_calls(calls).all(call => call.is_unsampled()) }
+spec fn is_unsampled(calls: [Call]) -> Bool {
+  not has_kept_tally(calls) and all_calls(calls).all(call => call.is_unsampled())
+}
 
 spec fn is_all_certain_and_whole(calls: [Call], label: Str, measure: Measure) -> Bool {
-  all_calls(calls).all(call => {
+  not is_in_kept_tally(calls, label) and all_calls(calls).all(call => {
     not has_label(call.events(), label)
       or (call.odds().is_certain() and is_whole_and_unthinned(call.events(), label, measure))
   })

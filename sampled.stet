@@ -178,13 +178,48 @@ pub fn Tally.add_bundle(edit self, events: [Event], odds: Odds) fails NotFinite 
 // `odds` are those at which the other tally was kept. If they aren't certain, its totals are scaled
 // up, its longest odds are lengthened, and all of it counts as one draw, as a bundle does.
 pub fn Tally.merge(edit self, other: Tally, odds: Odds = Odds.certain()) fails TooLarge {
+  claim succeeds == every label: Text {
+    (old self).fits_with(other, odds, label, :count)
+      and (old self).fits_with(other, odds, label, :sum)
+  }
+
+  claim if fails { identical(self, old self) }
+  claim identical(@standards, old @standards)
+  claim if succeeds {
+    @has_seen_sampling
+      == (old @has_seen_sampling or other.has_seen_sampling or not odds.is_certain())
+  }
+
+  claim if succeeds {
+    every label: Text { @has_declarations_of(old self, other, odds, label) }
+  }
+
+  claim if succeeds {
+    every label: Text {
+      @has_merged(old self, other, odds, label, :count)
+        and @has_merged(old self, other, odds, label, :sum)
+    }
+  }
+
   if odds.is_certain() { @take_in(other) } else { @take_in(other.as_one_draw(odds)) }
 }
 
 // What this tally stands for, if one decision kept the whole of it at these odds.
 fn Tally.as_one_draw(self, odds: Odds) -> Tally {
+  proved require not odds.is_certain()
+
   var by_label = Map<Text, LabelTotals>(), subtotals = Map<Text, Subtotal>()
   for label, totals in @by_label {
+    invariant every each: Text {
+      if @by_label.get(each) is some(done) and not _rest.has(each) {
+        by_label.get(each) is some(kept)
+          and identical(kept.count, done.count.as_one_draw(odds))
+          and identical(kept.sum, done.sum.as_one_draw(odds))
+      } else {
+        not by_label.has(each)
+      }
+    }
+
     by_label[label] = LabelTotals {
       count: totals.count.as_one_draw(odds),
       sum: totals.sum.as_one_draw(odds),
@@ -203,19 +238,22 @@ fn Tally.as_one_draw(self, odds: Odds) -> Tally {
   }
 }
 
+// Merges at certain odds.
 fn Tally.take_in(edit self, other: Tally) fails TooLarge {
+  spec odds = Odds.certain()
+
   claim succeeds == every label: Text {
-    (old self).fits_with(other, label, :count) and (old self).fits_with(other, label, :sum)
+    (old self).fits_with(other, odds, label, :count)
+      and (old self).fits_with(other, odds, label, :sum)
   }
 
   claim if fails { identical(self, old self) }
-  claim identical(@standards, old @standards)
   claim if succeeds {
     @has_seen_sampling == (old @has_seen_sampling or other.has_seen_sampling)
   }
 
   claim if succeeds {
-    every label: Text { @has_declarations_of(old self, other, label) }
+    every label: Text { @has_declarations_of(old self, other, odds, label) }
   }
 
   claim if succeeds {
@@ -411,6 +449,10 @@ pub spec fn Tally.uncertain_bundles_in(self, label: Str, measure: Measure) -> In
   @stored(label, measure).uncertain_bundles
 }
 
+pub spec fn Tally.has_error(self, label: Str, measure: Measure) -> Bool {
+  @stored(label, measure).amount.has_error
+}
+
 pub spec fn Tally.has_sampled_event(self, label: Str, measure: Measure) -> Bool {
   @stored(label, measure).amount.is_sampled
 }
@@ -465,6 +507,7 @@ pub spec fn Tally.has_taken_in(
       == (before.has_sampled_event(label, measure) or samples_label(events, odds, label))
     and Int(must_add_error(events, odds, label, measure)) <= new_draws
     and new_draws <= Int(may_add_error(events, odds, label, measure))
+    and @has_error(label, measure) == (before.has_error(label, measure) or new_draws > 0)
     and (now is not none) == (was is not none and stays_exact)
     and if was is some(earlier) and now is some(later) {
       later == earlier + whole_total(events, label, measure)
@@ -472,7 +515,11 @@ pub spec fn Tally.has_taken_in(
 }
 
 // Whether one total's draws would fit in an Int after a merge, and its exact total in an i128.
-pub spec fn Tally.fits_with(self, other: Tally, label: Str, measure: Measure) -> Bool {
+pub spec fn Tally.fits_with(self, other: Tally, odds: Odds, label: Str, measure: Measure) -> Bool {
+  if not odds.is_certain() {
+    return @bundles_in(label, measure) + Int(other.has_recorded(label)) <= Int.max_value()
+  }
+
   @bundles_in(label, measure) + other.bundles_in(label, measure) <= Int.max_value()
     and if @exact_total(label, measure) is some(ours)
         and other.exact_total(label, measure) is some(theirs) {
@@ -480,8 +527,45 @@ pub spec fn Tally.fits_with(self, other: Tally, label: Str, measure: Measure) ->
         }
 }
 
+// Whether one total is what `first` should have after taking in `second` at these odds.
+pub spec fn Tally.has_merged(
+  self,
+  first: Tally,
+  second: Tally,
+  odds: Odds,
+  label: Str,
+  measure: Measure,
+) -> Bool {
+  if odds.is_certain() or not second.has_recorded(label) {
+    @has_total_of(first, second, label, measure)
+  } else {
+    @has_one_more_draw(first, second, label, measure)
+  }
+}
+
+// Whether one total has gained all of `kept` as one sampled draw. That adds to its error unless
+// it's zero and had no error of its own, which the proofs only follow for an exact total.
+spec fn Tally.has_one_more_draw(
+  self,
+  before: Tally,
+  kept: Tally,
+  label: Str,
+  measure: Measure,
+) -> Bool {
+  theirs = kept.exact_total(label, measure)
+  must_add = kept.has_error(label, measure) or (theirs is some(whole) and whole != 0)
+  new_draws = @uncertain_bundles_in(label, measure) - before.uncertain_bundles_in(label, measure)
+
+  @has_recorded(label)
+    and @bundles_in(label, measure) == before.bundles_in(label, measure) + 1
+    and @has_sampled_event(label, measure)
+    and Int(must_add) <= new_draws <= Int(theirs != 0)
+    and @has_error(label, measure) == (before.has_error(label, measure) or new_draws > 0)
+    and @exact_total(label, measure) is none
+}
+
 // Whether one total is just those of two other tallies together.
-pub spec fn Tally.has_total_of(
+spec fn Tally.has_total_of(
   self,
   first: Tally,
   second: Tally,
@@ -499,17 +583,26 @@ pub spec fn Tally.has_total_of(
       == first.uncertain_bundles_in(label, measure) + second.uncertain_bundles_in(label, measure)
     and @has_sampled_event(label, measure)
       == (first.has_sampled_event(label, measure) or second.has_sampled_event(label, measure))
+    and @has_error(label, measure)
+      == (first.has_error(label, measure) or second.has_error(label, measure))
     and (now is not none) == (ours is not none and theirs is not none)
     and if ours is some(one) and theirs is some(another) and now is some(both) {
       both == one + another
     }
 }
 
-// Whether a label has the combined declarations of two other tallies.
-pub spec fn Tally.has_declarations_of(self, first: Tally, second: Tally, label: Str) -> Bool {
+// Whether a label has the combined declarations of two other tallies, the second kept at these
+// odds.
+pub spec fn Tally.has_declarations_of(
+  self,
+  first: Tally,
+  second: Tally,
+  odds: Odds,
+  label: Str,
+) -> Bool {
   @declared_sampled.has(label)
       == (first.declared_sampled.has(label) or second.declared_sampled.has(label))
-    and @longest_odds.combines(first.longest_odds, second.longest_odds, label)
+    and @longest_odds.combines(first.longest_odds, second.longest_odds, odds, label)
     and @is_denominator(label)
       == ((first.is_denominator(label) or second.is_denominator(label))
         and (first.is_denominator(label) or not first.has_recorded(label))

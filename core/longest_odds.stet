@@ -23,6 +23,11 @@ pub fn LongestOdds.declare_default(edit self, odds: Odds) {
 
 // The same declarations, for a tally that has been through one more stage of sampling.
 pub fn LongestOdds.kept_at(self, odds: Odds) -> LongestOdds {
+  claim identical(result.for_tally, lengthened_given(@for_tally, odds))
+  claim every label: Text {
+    identical(result.by_label.get(label), lengthened_given(@by_label.get(label), odds))
+  }
+
   var by_label = @by_label
   for _, edit declared in by_label { declared = lengthened(declared, odds) }
   LongestOdds { by_label, for_tally: @for_tally.map(declared => lengthened(declared, odds)) }
@@ -31,7 +36,7 @@ pub fn LongestOdds.kept_at(self, odds: Odds) -> LongestOdds {
 // A label with its own odds in either gets the longer of those that apply to it in each, so that
 // one tally's certain odds can't hide the other's default.
 pub fn LongestOdds.merge(edit self, other: LongestOdds) {
-  claim every label: Text { @combines(old self, other, label) }
+  claim every label: Text { @combines(old self, other, Odds.certain(), label) }
 
   if other.for_tally is some(default_odds) {
     for label, edit odds in @by_label {
@@ -67,16 +72,21 @@ pub fn LongestOdds.merge(edit self, other: LongestOdds) {
 // Returns none if nothing that was declared applies to this label.
 pub fn LongestOdds.of(self, label: Str) -> Odds? { @by_label.get(label) else @for_tally }
 
-// Whether the default, and one label's own odds, are what merging two others should give.
+// Whether the default, and one label's own odds, are what merging two others should give, if the
+// second was kept at these odds.
 pub spec fn LongestOdds.combines(
   self,
   first: LongestOdds,
   second: LongestOdds,
+  odds: Odds,
   label: Str,
 ) -> Bool {
-  identical(@for_tally, longer_given(first.for_tally, second.for_tally))
+  identical(@for_tally, longer_given(first.for_tally, lengthened_given(second.for_tally, odds)))
     and if first.by_label.has(label) or second.by_label.has(label) {
-      identical(@by_label.get(label), longer_given(first.of(label), second.of(label)))
+      identical(
+        @by_label.get(label),
+        longer_given(first.of(label), lengthened_given(second.of(label), odds)),
+      )
     } else {
       not @by_label.has(label)
     }
@@ -88,4 +98,13 @@ spec fn longer_given(first: Odds?, second: Odds?) -> Odds? {
   } else {
     first else second
   }
+}
+
+spec fn lengthened_given(declared: Odds?, next: Odds) -> Odds? {
+  claim (result is none) == (declared is none)
+  claim if result is some(after) and declared is some(before) {
+    after.is_certain() == (before.is_certain() and next.is_certain())
+  }
+
+  if next.is_certain() { declared } else { declared.map(odds => lengthened(odds, next)) }
 }

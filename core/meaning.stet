@@ -21,6 +21,8 @@ pub spec fn leaves_exact(event: Event, label: Str, measure: Measure) -> Bool {
 
 // The count or the sum of events that are whole numbers, with no scaling and no limit on its size.
 pub spec fn whole_total(events: [Event], label: Str, measure: Measure) -> Int {
+  claim if measure == :count { result >= Int(has_label(events, label)) }
+
   events.sum(event => whole_part(event, label, measure))
 }
 

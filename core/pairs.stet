@@ -75,6 +75,8 @@ fn Between.add_draw(edit self, draw: Spreads) {
 // The same pairs as a single draw, for when one decision kept all of their bundles. It pairs every
 // label with every denominator, even if no bundle had both. `totals` are those of all the bundles.
 pub fn Pairs.as_one_draw(self, totals: Map<Text, Subtotal>, odds: Odds) -> Pairs {
+  claim every label: Text { result.is_denominator(label) == @is_denominator(label) }
+
   var kept = Pairs.new()
   for label, total in totals {
     decision = Spreads.of_decision(total, total, odds.unit_variance())
