@@ -58,7 +58,7 @@ An event has any number of `labels`, and a `value` that's `:whole(n)` or `:real(
 
 A label holds at most 2^63 - 1 draws, and an exact total that fits in 128 bits. `add` and `add_bundle` panic past either limit. Only merging the same events over and over gets that far.
 
-Bundles that are sampled within a sampled bundle aren't supported. If all of the larger one's events are in smaller ones with the same odds, you can pass it at the combined odds, and the estimates will be right. **But use only the ranges of counts, and of sums with no negative values,** which will be too wide. Other ranges can be far too narrow, with no warning.
+`add_bundle` doesn't support bundles that are sampled within a sampled bundle. Record the smaller ones in a tally of their own, and merge it at the larger one's odds. Or, if all of the larger one's events are in smaller ones with the same odds, you can pass it at the combined odds, and the estimates will be right. **But use only the ranges of counts, and of sums with no negative values,** which will be too wide. Other ranges can be far too narrow, with no warning.
 
 ## Asking
 `count(label)`, `sum(label)`, `average(label)` and `ratio(numerator, denominator)` give an answer, except that the last two give none if they would divide by zero. A ratio's sides are each `:count(label)` or `:sum(label)`. `labels()` lists the labels.
@@ -126,14 +126,47 @@ failure rate: 0.000600 (0.000448 to 0.000751)
 | Call | What it does |
 |-|-|
 | `tally.merge(other)` | Takes in the other's events and declarations, and leaves the other unchanged. It fails with `TooLarge`, and changes nothing, if a number of draws would no longer fit in an Int, or an exact total in 128 bits. |
+| `tally.merge(other, odds)` | The same, for a tally that was itself kept at these odds. See "Keeping only some tallies". |
 | `tally.save()` | Gives bytes for you to store or send. They carry a format version and a checksum. |
 | `Tally.load(bytes)` | Gives the very same tally, in any process. It fails with a `BadBytes` that you can print: `:empty`, `:cut_short`, `:followed_by_more`, `:damaged`, `:not_a_tally` or `:unknown_version(n)`. The checksum catches accidents, and not forgeries. |
 
-A merged tally answers as one would that had all the events of both, and can go on recording and merging. The order and grouping of merges change only rounding, unless values are so extreme that a float overflows or underflows. The receiver keeps its standards. Its labels come first, and then the other's new ones, in their order. Declarations combine like this:
+With no odds, or certain ones, a merged tally answers as one would that had all the events of both, and can go on recording and merging. The order and grouping of merges change only rounding, unless values are so extreme that a float overflows or underflows. The receiver keeps its standards. Its labels come first, and then the other's new ones, in their order. Declarations combine like this:
 - A label that either declares sampled is declared sampled.
 - The longer of the two default longest odds stands.
 - A label with its own longest odds in either gets, as its own, the longer of those that apply to it in each: its own there, or else that tally's default. So one host's "always kept" doesn't hide another's sampling. Where only one tally gives odds, those stand.
 - A label is a denominator if either declared it. **But if one of them recorded it without declaring it,** the merge succeeds, and other labels' ratios over it are refused from then on.
+
+## Keeping only some tallies
+If a collector keeps each tally at random, give those odds with the merge. They're one more stage of sampling, after any that its events went through, so its counts and sums are scaled up to match. What the receiver already held isn't scaled. Any tally and any odds will do, and the odds can differ from one merge to the next.
+
+```stet
+import you/sampled { Event, Odds, Tally }
+
+fn main() {
+  var host = Tally.new()
+  host.declare_denominator("request")
+  for _ in 0..20 { host.add(Event { labels: ["request"] }, Odds.one_in(1000)) }
+  for _ in 0..12 { host.add(Event { labels: ["request", "failed"] }, Odds.certain()) }
+
+  // The collector kept 40 tallies like that one.
+  var fleet = Tally.new()
+  for _ in 0..40 { fleet.merge(host, Odds.one_in(10)) }
+
+  Console.print("requests: {fleet.count("request")}")
+  Console.print("failures: {fleet.count("failed")}")
+  Console.print("draws: {fleet.count("failed").even_if_unreliable().draws}")
+}
+```
+```text
+requests: 8004800 (5644918 to 10364682)
+failures: 4800 (3389 to 6211)
+draws: 40
+```
+At odds that aren't certain:
+- **The whole tally is one draw,** as a bundle is, since one decision kept all of its events. So a roll-up of such tallies needs at least 30 that have a label before it's reliable, however many events each holds. Give each its own merge: tallies that were merged first count as having been kept together.
+- A label that it recorded is never exact in the receiver.
+- Each of the longest odds that it declared, as its default or for a label, is first lengthened by the merge's. So a host's "always kept" becomes the merge's own odds. Declarations then combine as usual.
+- **A tally that was dropped leaves no trace, and nor do its declarations.** If all of a label's tallies might be dropped, declare its longest odds, over all stages, in the receiver too.
 
 ## Method and cost
 Totals use the Horvitz–Thompson estimator, which assumes that each decision to keep something was independent of the others. Ranges use the normal approximation, at 95% by default, and a ratio's error is first-order. Effective draws are (Σv)² / Σv², where v is the variance that each draw adds (Welch–Satterthwaite).
@@ -145,20 +178,21 @@ In these cases a range holds the truth less often than it should, even if the an
 
 A tally keeps no events. It takes under 1 KB for each label, and about 600 bytes more for each denominator that the label is sampled with. In bench/main.stet, one core records over 2 million events a second.
 
-A saved tally takes about as many bytes as it does in memory. Merging, saving and loading each take a microsecond or two for each label, however many events were recorded.
+A saved tally takes about as many bytes as it does in memory. Merging, saving and loading each take a microsecond or two for each label, however many events were recorded. A merge at uncertain odds takes about three times as long with one denominator, and makes a scaled copy of the other tally while it works. It samples each of that tally's labels with every denominator that the tally recorded, so its time and size go by the number of labels times the number of those denominators.
 
 ## What's proved
-For any calls in any order, including those that are refused, and through any merging, saving and loading (proved.stet). Here "sampled" goes by the odds that the tally was given, since it can't see what was dropped.
+For any calls in any order, including those that are refused, and through any saving, loading and merging at any odds (proved.stet). Here "sampled" goes by the odds that the tally was given, since it can't see what was dropped.
 - If nothing was sampled or declared as sampled, each count and each sum of `:whole` values is exact, with zero error. Once a label has been recorded, or declared certain, that holds for it however other labels are sampled.
 - A label whose longest odds aren't certain is never exact. Declaring odds changes no answer's value or standard error.
 - A total's `exact`, if it has one, is the true total of what was recorded, and includes no sampled event. Its `value`, `low` and `high` are the nearest float to that.
-- No count, sum, average or ratio takes a bundle as more than one draw.
-- An unsampled total has a draw for every bundle with its label. A sampled count has one for just those in which the label was sampled. So does a sampled sum of `:whole` values that have no odds of their own, except where they add up to zero. An average or a ratio has the draws of whichever total has fewer.
+- A label that was recorded in a tally kept at uncertain odds is never exact, in the receiver or in any tally that takes that one in.
+- No count, sum, average or ratio takes a bundle, or a tally kept at uncertain odds, as more than one draw.
+- An unsampled total has a draw for every bundle with its label. A sampled count has one for just those in which the label was sampled. So does a sampled sum of `:whole` values that have no odds of their own, except where they add up to zero. Here a tally kept at uncertain odds is a bundle, and its events' earlier stages are their own odds. An average or a ratio has the draws of whichever total has fewer.
 - An answer is marked as having too few draws if, and only if, its draws or its effective draws are under their minimum. Its effective draws are never more than its draws, and equal them if nothing in it was sampled.
 - An answer never has `:may_have_missed_events` if it has too few draws, or if none of its labels has longest odds that aren't certain.
 - An unsampled answer with enough draws is reliable, unless its range isn't finite.
 - Events are refused just when a value isn't finite, and a ratio just when it's over another label that wasn't declared in time. A refused call leaves the tally as it was.
-- A merge adds up the two tallies' exact totals and numbers of draws, keeps the receiver's standards, and combines declarations as listed above. It's refused just when one of those sums wouldn't fit.
+- A merge keeps the receiver's standards, and combines declarations as listed above. At certain odds it adds up the two tallies' exact totals and numbers of draws, and is refused just when one of those sums wouldn't fit. At other odds it makes all of the other's declared odds uncertain, and is refused just when one of the other's labels has no room for one more draw.
 - Every tally loads as the very same value that was saved. Its bytes are refused if they're cut short, followed by more, or changed in any one byte. No bytes make loading panic.
 
 The proofs stop at floating-point arithmetic, so the rest is only tested:
@@ -166,8 +200,9 @@ The proofs stop at floating-point arithmetic, so the rest is only tested:
 - **That `:may_have_missed_events` is given just when it should be,** and which of two uncertain odds is the longer. Simulations also check that counts and rates are seldom both reliable and wrong when few events are kept at the longest odds.
 - Values, errors, ranges, draws, effective draws and warnings are compared with a plain textbook version, under five sets of standards, with and without declared odds. That includes the draws of other sums, and when a ratio is none.
 - **That the rest of a merged tally's answers are those of one tally with all the events,** in any order and grouping, and the order of its labels. They're compared with that textbook version, and with a tally that was told everything directly.
-- That sums and their variances are unbiased is checked over every possible sample of a small population, and that 95% ranges hold the truth about that often, by simulation.
-- That rounding doesn't build up is checked on long runs of draws at uneven odds, on long runs of merges, and on large whole numbers that cancel.
+- **How far a merge's odds scale totals and lengthen declared odds, and the errors and warnings that follow.** They're compared with the textbook version too, with tallies kept within kept tallies.
+- That sums and their variances are unbiased is checked over every possible sample of a small population, and that 95% ranges hold the truth about that often, by simulation. Both are also checked with tallies kept at odds.
+- That rounding doesn't build up is checked on long runs of draws at uneven odds, on long runs of merges, and on large whole numbers that cancel. That a ratio's error doesn't depend on the order is checked with values from 1e-300 to 1e149.
 - Overflow, the scale of each kind of odds, whether a `probability` is certain, printing, which reason loading gives, the size of a saved tally, and telling whether a `:real` is whole, have example tests.
 
 The ranges of the fields of `Standards` are checked at run time, and a value outside them panics.
