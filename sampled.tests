@@ -11,13 +11,14 @@ test "a forgery that loads doesn't crash a question or a merge" {
 
   var contents = bytes.encode(tally)
   mask = each(u8(1), 32, 127, 255)
+  odds = each(Odds.certain(), Odds.one_in(10))
   for at in 0..contents.size {
     contents[at] ^= mask
     saved = envelope.wrap(contents)
     contents[at] ^= mask
 
     var forged = Tally.load(saved) catch :not_a_tally { continue }
-    forged.merge(copy forged)
+    forged.merge(copy forged, odds)
     for label in forged.labels() {
       _ = "{forged.count(label)} {forged.sum(label)}"
       _ = forged.average(label)
