@@ -181,28 +181,40 @@ A tally keeps no events. It takes under 1 KB for each label, and about 600 bytes
 A saved tally takes about as many bytes as it does in memory. Merging, saving and loading each take a microsecond or two for each label, however many events were recorded. A merge at uncertain odds takes about three times as long with one denominator, and makes a scaled copy of the other tally while it works. It samples each of that tally's labels with every denominator that the tally recorded, so its time and size go by the number of labels times the number of those denominators.
 
 ## What's proved
-For any calls in any order, including those that are refused, and through any saving, loading and merging at any odds (proved.stet). Here "sampled" goes by the odds that the tally was given, since it can't see what was dropped.
-- If nothing was sampled or declared as sampled, each count and each sum of `:whole` values is exact, with zero error. Once a label has been recorded, or declared certain, that holds for it however other labels are sampled.
-- A label whose longest odds aren't certain is never exact. Declaring odds changes no answer's value or standard error.
+These hold for any calls in any order, including those that are refused, and through any saving, loading and merging (proved.stet). "Sampled" goes by the odds that the tally was given, since it can't see what was dropped. A "kept tally" is one that was merged at uncertain odds.
+
+Exact totals:
+- A label's count, and its sum of `:whole` values, are exact and have zero error if none of its events was sampled, and no declaration says that they may be. A label with no events is exactly 0 only if it's declared certain, or nothing in the tally was sampled.
 - A total's `exact`, if it has one, is the true total of what was recorded, and includes no sampled event. Its `value`, `low` and `high` are the nearest float to that.
-- A label that was recorded in a tally kept at uncertain odds is never exact, in the receiver or in any tally that takes that one in.
-- No count, sum, average or ratio takes a bundle, or a tally kept at uncertain odds, as more than one draw.
-- An unsampled total has a draw for every bundle with its label. A sampled count has one for just those in which the label was sampled. So does a sampled sum of `:whole` values that have no odds of their own, except where they add up to zero. Here a tally kept at uncertain odds is a bundle, and its events' earlier stages are their own odds. An average or a ratio has the draws of whichever total has fewer.
+- A label whose longest odds aren't certain is never exact.
+- A label that a kept tally recorded is never exact, in the receiver or in any tally that takes that one in.
+
+Draws and warnings:
+- A bundle or a kept tally counts at most once in an answer's `draws`. That the error treats it as one draw too is only tested.
+- An unsampled total has a draw for every bundle with its label. A sampled count has one for each bundle or kept tally in which the label was sampled. An average or a ratio has the draws of whichever of its totals has fewer.
+- A sampled sum has the same draws as its count, less those whose values add up to zero. That's proved only for `:whole` values with no sampling inside their bundle or kept tally.
 - An answer is marked as having too few draws if, and only if, its draws or its effective draws are under their minimum. Its effective draws are never more than its draws, and equal them if nothing in it was sampled.
-- An answer never has `:may_have_missed_events` if it has too few draws, or if none of its labels has longest odds that aren't certain.
+- An answer never has `:may_have_missed_events` if it has too few draws, or if none of its labels has uncertain longest odds.
 - An unsampled answer with enough draws is reliable, unless its range isn't finite.
-- Events are refused just when a value isn't finite, and a ratio just when it's over another label that wasn't declared in time. A refused call leaves the tally as it was.
-- A merge keeps the receiver's standards, and combines declarations as listed above. At certain odds it adds up the two tallies' exact totals and numbers of draws, and is refused just when one of those sums wouldn't fit. At other odds it makes all of the other's declared odds uncertain, and is refused just when one of the other's labels has no room for one more draw.
-- Every tally loads as the very same value that was saved. Its bytes are refused if they're cut short, followed by more, or changed in any one byte. No bytes make loading panic.
+
+Declaring and refusing:
+- Declaring odds changes no value or standard error of what the tally already holds. That it changes none for events that come later is only tested.
+- Events are refused just when a value isn't finite. A ratio is refused just when it's over another label that wasn't declared in time. A refused call leaves the tally as it was.
+
+Merging and saving:
+- A merge keeps the receiver's standards, and combines declarations as listed under "Rolling up". Any odds that a kept tally declared are uncertain in the receiver.
+- A merge at certain odds adds up the two tallies' exact totals. It's refused just when one of those, or a label's number of draws, wouldn't fit. A merge at other odds is refused just when one of the kept tally's labels has no room in the receiver for one more draw.
+- Every tally loads as the very same value that was saved. Its bytes are refused if they're cut short, followed by more, or changed in any one byte.
+- No bytes make loading panic. But forged bytes can load, and nothing above is promised of that tally's answers.
 
 The proofs stop at floating-point arithmetic, so the rest is only tested:
 - **How many effective draws a sampled answer has, and so whether it's called reliable.** The proofs only put them between 1 and its draws. Tests check both sides of the minimum, on uneven odds and values, rare failures and extreme sizes.
 - **That `:may_have_missed_events` is given just when it should be,** and which of two uncertain odds is the longer. Simulations also check that counts and rates are seldom both reliable and wrong when few events are kept at the longest odds.
-- Values, errors, ranges, draws, effective draws and warnings are compared with a plain textbook version, under five sets of standards, with and without declared odds. That includes the draws of other sums, and when a ratio is none.
+- **The value, error and range of an answer that isn't exact, and whether it's `:dominated`.** These, the draws and the other warnings are compared with a plain textbook version, under five sets of standards, with and without declared odds. That includes the draws of the sums that the proofs leave out, and when a ratio is none.
 - **That the rest of a merged tally's answers are those of one tally with all the events,** in any order and grouping, and the order of its labels. They're compared with that textbook version, and with a tally that was told everything directly.
 - **How far a merge's odds scale totals and lengthen declared odds, and the errors and warnings that follow.** They're compared with the textbook version too, with tallies kept within kept tallies.
 - That sums and their variances are unbiased is checked over every possible sample of a small population, and that 95% ranges hold the truth about that often, by simulation. Both are also checked with tallies kept at odds.
 - That rounding doesn't build up is checked on long runs of draws at uneven odds, on long runs of merges, and on large whole numbers that cancel. That a ratio's error doesn't depend on the order is checked with values from 1e-300 to 1e149.
-- Overflow, the scale of each kind of odds, whether a `probability` is certain, printing, which reason loading gives, the size of a saved tally, and telling whether a `:real` is whole, have example tests.
+- Overflow, the scale of each kind of odds, whether a `probability` is certain, printing, which reason loading gives, the size of a saved tally, loading one that an earlier release saved, and telling whether a `:real` is whole, have example tests.
 
 The ranges of the fields of `Standards` are checked at run time, and a value outside them panics.
