@@ -1,11 +1,7 @@
 # Notes
 
 ## Open questions
-- **Is it all right that a tally kept at uncertain odds is one draw?** The ticket doesn't say, and in
-  its cases no such tally has more than one event. One decision keeps or drops all of its events, so I
-  treat it as a bundle, as rules 2 and 4 need. A roll-up of such tallies then needs 30 that have a
-  label before it's reliable, however many events each holds, and even at 99 in 100. Counting their
-  events as separate draws would call ranges reliable that are far too narrow.
+None.
 
 ## Rules that must always hold
 1. If nothing was sampled away, my whole-number totals are exact, however large, and their error is
