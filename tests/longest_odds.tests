@@ -213,3 +213,55 @@ test "declaring odds doesn't even change the error of a ratio that has overflowe
   other = Recorded { labels: [:b], value: :whole(1), one_in: 2 }
   expect_same_numbers([huge, huge, other], [(none, each(2, 1))])
 }
+
+// One of the batches of a service whose lone failures, kept at 1 in 1000, were all dropped.
+fn batch(failures: Int) -> List<Event> {
+  List.filled_by(1000, at => {
+    Event { labels: ["request", if at < failures { "failed" } else { "ok" }] }
+  })
+}
+
+fn counting_requests() -> Tally {
+  var tally = Tally.new()
+  tally.declare_denominator("request")
+  tally.declare_default_longest_odds(Odds.one_in(1000))
+  tally
+}
+
+fn with_batches() -> Tally {
+  var tally = counting_requests()
+  for n in 0..100 { tally.add_bundle(batch(38 + 4 * (n % 2)), Odds.one_in(10)) }
+  tally
+}
+
+test "a failure rate isn't reliable if its lone failures may all have been dropped" {
+  tally = with_batches()
+  expect "{per_request(tally, "failed")}" == "0.04000 (0.03963 to 0.04037) {missed}"
+  expect "{per_request(tally, "ok")}" == "0.96000 (0.95963 to 0.96037) {missed}"
+  expect "{tally.count("failed")}" == "40000 (32553 to 47447)"
+}
+
+test "nor is it if each batch was a tally of its own" {
+  var fleet = counting_requests()
+  for n in 0..100 {
+    var host = Tally.new()
+    host.declare_denominator("request")
+    host.add_bundle(batch(38 + 4 * (n % 2)), Odds.certain())
+    fleet.merge(host, Odds.one_in(10))
+  }
+
+  expect "{per_request(fleet, "failed")}" == "0.04000 (0.03963 to 0.04037) {missed}"
+}
+
+test "a failure rate is reliable if no failure has longer odds than its batches" {
+  var tally = with_batches()
+  tally.declare_longest_odds("failed", Odds.one_in(10))
+  expect "{per_request(tally, "failed")}" == "0.04000 (0.03963 to 0.04037)"
+}
+
+test "a failure rate with enough failures at the longest odds is reliable" {
+  var tally = counting_requests()
+  add_many(edit tally, 960, Event { labels: ["request", "ok"] }, one_in: 1000)
+  add_many(edit tally, 40, Event { labels: ["request", "failed"] }, one_in: 1000)
+  expect "{per_request(tally, "failed")}" == "0.0400 (0.0279 to 0.0521)"
+}
