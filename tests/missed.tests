@@ -62,3 +62,33 @@ test "a success rate seldom misleads, however few sampled failures it expects to
   expect answers.count(answer => misleads(answer, truth)) <= most_misleading
   if halves_kept == 120 { expect answers.all(answer => answer is some(:reliable(_))) }
 }
+
+// Twenty requests and some errors, which are kept or dropped together.
+fn batch(errors: Int) -> Tally {
+  var tally = Tally.new()
+  tally.declare_denominator("request")
+  add_many(edit tally, 20, event("request"), one_in: 1)
+  add_many(edit tally, errors, event("error"), one_in: 1)
+  tally
+}
+
+test "a rate over steady batches seldom misleads, whichever label also has lone events" {
+  label = each("error", "request")
+  halves_kept = each(1, 4, 120)
+  (batches, lone) = ([batch(9), batch(11)], 25 * halves_kept)
+  var rng = random.new(1), answers = List<Answer?>()
+  for _ in 0..samples {
+    var tally = Tally.new()
+    tally.declare_longest_odds(label, Odds.one_in(50))
+    for n in 0..200 {
+      if rng.chance(0.5) { tally.merge(batches[n % 2], Odds.one_in(2)) }
+    }
+
+    offer(edit tally, edit rng, lone, event(label), one_in: 50)
+    answers.push(tally.ratio(:count("error"), :count("request")))
+  }
+
+  truth = if label == "error" { F64(2000 + lone) / 4000.0 } else { 2000.0 / F64(4000 + lone) }
+  expect answers.count(answer => misleads(answer, truth)) <= most_misleading
+  if halves_kept == 120 { expect answers.all(answer => answer is some(:reliable(_))) }
+}

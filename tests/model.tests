@@ -295,12 +295,14 @@ fn expect_ratio_matches(
   var may_have_missed =
     [above, below].any(side => model_may_have_missed(bundles, declared, side.label, caller))
   is_rate = not above.is_sum and not below.is_sum and above.label != below.label
-  if is_rate and imagined_bundle(declared, below.label) is some(imagined) {
-    with_it = model_draws(
-      bundles + [imagined],
-      row => above.of(row) * denominator - below.of(row) * numerator,
-    )
-    if equal_draws_worth(with_it) < caller.min_effective_draws() { may_have_missed = true }
+  if is_rate {
+    for imagined in [above, below].filter_map(side => imagined_bundle(declared, side.label)) {
+      with_it = model_draws(
+        bundles + [imagined],
+        row => above.of(row) * denominator - below.of(row) * numerator,
+      )
+      if equal_draws_worth(with_it) < caller.min_effective_draws() { may_have_missed = true }
+    }
   }
 
   expect warnings.has(:may_have_missed_events) == (may_have_missed and not has_too_few)
