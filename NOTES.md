@@ -33,6 +33,8 @@ None.
     each of the longest odds that it declared. They don't scale what the receiver already held, and
     the other is left unchanged. Any odds and any tally will do.
 17. A label that was recorded in a tally kept at uncertain odds is never called exact in the receiver.
+18. A ratio of two labels' counts is never reliable if one more event of either label alone, at that
+    label's declared longest odds, would leave its error with too few effective draws.
 
 All of these hold for merged and loaded tallies too.
 
@@ -50,6 +52,7 @@ All of these hold for merged and loaded tallies too.
 - A rate and its complement have the same error, but only the rarer may be marked, since its
   numerator has too few draws. That happens with 25 failures in 200, or with under 30 failures that
   were all kept.
+- The event that rule 18 imagines is measured against the ratio as it stands, and doesn't move it.
 - A rate with no failures can have both `:no_spread` and `:may_have_missed_events`.
 - If floats can't show how an error is shared, the answer is marked as having too few draws. That
   takes sampled values above about 1e75 or below 1e-75, or a ratio whose error comes from draws that

@@ -78,7 +78,7 @@ If anything in a total was sampled, its draws are only the bundles that add to i
 
 An average or a ratio has too few draws, or is dominated, if either of its totals is. It also has too few if its own error comes from too few, as the rate of 199 successes in 200 does.
 
-`:may_have_missed_events` only concerns labels whose longest odds are declared and aren't certain. It marks the label's count, sum and average, and any ratio that uses the label. A ratio of two labels' counts also gets it if one more such event, with only the denominator's label, would leave the ratio's own error with too few effective draws. That catches a success rate whose sampled failures were all dropped. The imagined event changes no number in any answer.
+`:may_have_missed_events` only concerns labels whose longest odds are declared and aren't certain. It marks the label's count, sum and average, and any ratio that uses the label. A ratio of two labels' counts also gets it if one more such event, with only the numerator's label or only the denominator's, would leave the ratio's own error with too few effective draws. That catches a failure rate or a success rate whose failures at the longest odds were all dropped. **An average, or a ratio with a sum, doesn't get this second check,** since a missed event could have any value. So it can be reliable and wrong when both of its totals are sound. The imagined event changes no number in any answer.
 
 To change the defaults, write `Tally.new(Standards { confidence: 0.99, min_draws: 100, max_heavy_share: 0.1 })`.
 
@@ -172,7 +172,7 @@ At odds that aren't certain:
 Totals use the Horvitz–Thompson estimator, which assumes that each decision to keep something was independent of the others. Ranges use the normal approximation, at 95% by default, and a ratio's error is first-order. Effective draws are (Σv)² / Σv², where v is the variance that each draw adds (Welch–Satterthwaite).
 
 In these cases a range holds the truth less often than it should, even if the answer is called reliable:
-- **The sample missed a whole kind of event,** such as all of a label's events that had long odds. Declaring those odds guards against that, while `declare_sampled` only catches it if the label's other events were certain. **But declared odds can't foresee a dropped huge value or a large bundle,** or a value that's unlike all that were kept. So ask for a success rate as a ratio of counts, and not as an average of ones and zeros.
+- **The sample missed a whole kind of event,** such as all of a label's events that had long odds. Declaring those odds guards against that, while `declare_sampled` only catches it if the label's other events were certain. **But declared odds can't foresee a dropped huge value or a large bundle,** or a value that's unlike all that were kept. So ask for a success or failure rate as a ratio of counts, and not as an average or a sum of ones and zeros.
 - A ratio's denominator is a sum of gains and losses, and is within a few standard errors of zero.
 - The odds are so near to certain that less than one event is likely to have been dropped.
 

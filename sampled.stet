@@ -411,11 +411,13 @@ fn Tally.is_count_fragile(self, label: Str) -> Bool {
 fn Tally.is_ratio_fragile(self, numerator: Quantity, denominator: Quantity, ratio: F64) -> Bool {
   if @is_count_fragile(numerator.label()) or @is_count_fragile(denominator.label()) { return true }
 
-  // An event with only the denominator's label moves numerator - ratio × denominator by -ratio.
-  numerator is :count(above)
-    and denominator is :count(below)
-    and above != below
-    and @would_swamp(below, -ratio, @pairs.variance(numerator, denominator, ratio))
+  :count(above) = numerator else return false
+  :count(below) = denominator else return false
+  if above == below { return false }
+
+  // An event with only one of the labels moves numerator - ratio × denominator by 1 or by -ratio.
+  variance = @pairs.variance(numerator, denominator, ratio)
+  @would_swamp(above, 1.0, variance) or @would_swamp(below, -ratio, variance)
 }
 
 // Whether a draw of this size, at the label's longest odds, would leave `variance` with too few

@@ -145,13 +145,13 @@ test "a success rate with enough sampled failures is reliable" {
   expect "{per_request(tally, "ok")}" == "0.800 (0.745 to 0.855)"
 }
 
-test "the failure that a rate may have missed has its denominator's odds" {
-  label = each("request", "ok")
+test "the event that a rate may have missed has the odds of either of its labels" {
+  label = each("request", "ok", "other")
   var tally = with_successes(200)
   tally.declare_longest_odds(label, Odds.one_in(1000))
   tally.add(event("request"), Odds.certain())
   expect per_request(tally, "ok").warnings()
-    == if label == "ok" { [] } else { [:may_have_missed_events] }
+    == if label == "other" { [] } else { [:may_have_missed_events] }
 }
 
 test "a rate with no failures may have missed some, but a count over itself can't have" {
