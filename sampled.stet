@@ -267,7 +267,7 @@ fn Tally.take_in(edit self, other: Tally) fails TooLarge {
   }
 
   // This goes by the labels that each had recorded, so it comes before they're combined.
-  @pairs.merge(other.pairs, label => @by_label.has(label), label => other.by_label.has(label))
+  @pairs.merge(other.pairs, @by_label, other.by_label)
   @longest_odds.merge(other.longest_odds)
   @declared_sampled.add_all(other.declared_sampled)
   if other.has_seen_sampling { @has_seen_sampling = true }

@@ -135,27 +135,44 @@ fn Pairs.between_kept_by(
 }
 
 // A label stops being a denominator if either side recorded it without declaring it, since that
-// side can't say which labels were sampled with it.
-pub fn Pairs.merge(
+// side can't say which labels were sampled with it. The Maps' keys are the labels that each
+// recorded.
+pub fn Pairs.merge<T>(
   edit self,
   other: Pairs,
-  has_recorded: fn(Str) -> Bool,
-  other_has_recorded: fn(Str) -> Bool,
+  recorded: Map<Text, T>,
+  other_recorded: Map<Text, T>,
 ) {
   claim every label: Text {
     @is_denominator(label)
       == (((old self).is_denominator(label) or other.is_denominator(label))
-        and ((old self).is_denominator(label) or not has_recorded(label))
-        and (other.is_denominator(label) or not other_has_recorded(label)))
+        and ((old self).is_denominator(label) or not recorded.has(label))
+        and (other.is_denominator(label) or not other_recorded.has(label)))
   }
 
   for label, within in other.within_label {
     @within_label.get_or_insert_by(label, () => Within {}).merge(within)
   }
 
-  @by_denominator.retain((label, _) => other.is_denominator(label) or not other_has_recorded(label))
+  for label, _ in other_recorded {
+    invariant every each: Text {
+      @is_denominator(each)
+        == ((old self).is_denominator(each)
+          and (other.is_denominator(each) or not other_recorded.has(each) or _rest.has(each)))
+    }
+
+    if not other.is_denominator(label) { @by_denominator.swap_remove(label) }
+  }
+
+  spec before = self
   for denominator, theirs in other.by_denominator {
-    if has_recorded(denominator) and not @is_denominator(denominator) { continue }
+    invariant every each: Text {
+      @is_denominator(each)
+        == (before.is_denominator(each)
+          or (other.is_denominator(each) and not recorded.has(each) and not _rest.has(each)))
+    }
+
+    if recorded.has(denominator) and not @is_denominator(denominator) { continue }
 
     edit ours = @by_denominator.get_or_insert(denominator, Map())
     for label, between in theirs {
