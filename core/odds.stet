@@ -71,9 +71,11 @@ fn odds_against(dropped_per_kept: F64) -> Odds fails BadOdds {
 
 pub fn Odds.is_certain(self) -> Bool { @dropped_per_kept == 0.0 }
 
+pub fn Odds.is_longer_than(self, other: Odds) -> Bool { @dropped_per_kept > other.dropped_per_kept }
+
 // Returns whichever odds keep fewer events.
 pub fn longer(first: Odds, second: Odds) -> Odds {
-  if second.dropped_per_kept > first.dropped_per_kept { second } else { first }
+  if second.is_longer_than(first) { second } else { first }
 }
 
 // How many events each kept one stands for, which is 1 / p for a chance of p.
