@@ -29,6 +29,8 @@ None.
 14. Loading refuses bytes that are empty, cut short, followed by more, changed in any one byte, not
     a saved tally, or of an unknown version. No bytes crash it.
 15. A merge's time and a saved tally's size depend on the labels, and not on the number of events.
+    Whatever is declared, a long run of merges takes time that goes by what comes in, and not by how
+    much the receiver holds.
 16. A merge's odds are one more stage of sampling. They scale up the other tally's totals, and lengthen
     each of the longest odds that it declared. They don't scale what the receiver already held, and
     the other is left unchanged. Any odds and any tally will do.
@@ -69,5 +71,8 @@ All of these hold for merged and loaded tallies too.
   overflows can depend on the order of merges, as it does on the order of events.
 - A saved number of draws or exact total takes only the bytes that it needs, so a label's size grows
   by at most about 70 bytes as they do.
+- A label with its own longest odds can take another 25 bytes or so, and a second copy of its name,
+  once tallies with default odds have been merged in. Of every N such merges into a tally that has N
+  such labels, one visits them all.
 - Bytes whose signature, version or stated size was changed are refused for what they then seem to
   be, such as cut short, and not as damaged.

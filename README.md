@@ -127,7 +127,7 @@ failure rate: 0.000600 (0.000448 to 0.000751)
 |-|-|
 | `tally.merge(other)` | Takes in the other's events and declarations, and leaves the other unchanged. It fails with `TooLarge`, and changes nothing, if a number of draws would no longer fit in an Int, or an exact total in 128 bits. |
 | `tally.merge(other, odds)` | The same, for a tally that was itself kept at these odds. See "Keeping only some tallies". |
-| `tally.save()` | Gives bytes for you to store or send. They carry a format version and a checksum. |
+| `tally.save()` | Gives bytes for you to store or send. They carry a format version, which is 2, and a checksum. Version 1 still loads, but a release that only knows that one refuses these bytes, **so upgrade a collector before its hosts.** |
 | `Tally.load(bytes)` | Gives the very same tally, in any process. It fails with a `BadBytes` that you can print: `:empty`, `:cut_short`, `:followed_by_more`, `:damaged`, `:not_a_tally` or `:unknown_version(n)`. The checksum catches accidents, and not forgeries. |
 
 With no odds, or certain ones, a merged tally answers as one would that had all the events of both, and can go on recording and merging. The order and grouping of merges change only rounding, unless values are so extreme that a float overflows or underflows. The receiver keeps its standards. Its labels come first, and then the other's new ones, in their order. Declarations combine like this:
@@ -178,7 +178,7 @@ In these cases a range holds the truth less often than it should, even if the an
 
 A tally keeps no events. It takes under 1 KB for each label, and about 600 bytes more for each denominator that the label is sampled with. In bench/main.stet, one core records over 2 million events a second.
 
-A saved tally takes about as many bytes as it does in memory. Merging, saving and loading each take a microsecond or two for each label, however many events were recorded. A merge at uncertain odds takes about three times as long with one denominator, and makes a scaled copy of the other tally while it works. It samples each of that tally's labels with every denominator that the tally recorded, so its time and size go by the number of labels times the number of those denominators.
+A saved tally takes about as many bytes as it does in memory. Merging, saving and loading each take a microsecond or two for each label, however many events were recorded. Over a run of merges, only the labels that come in count, whatever is declared and however many the receiver holds. A merge at uncertain odds takes about three times as long with one denominator, and makes a scaled copy of the other tally while it works. It samples each of that tally's labels with every denominator that the tally recorded, so its time and size go by the number of labels times the number of those denominators.
 
 ## What's proved
 These hold for any calls in any order, including those that are refused, and through any saving, loading and merging (proved.stet). "Sampled" goes by the odds that the tally was given, since it can't see what was dropped. A "kept tally" is one that was merged at uncertain odds.
@@ -215,6 +215,7 @@ The proofs stop at floating-point arithmetic, so the rest is only tested:
 - **How far a merge's odds scale totals and lengthen declared odds, and the errors and warnings that follow.** They're compared with the textbook version too, with tallies kept within kept tallies.
 - That sums and their variances are unbiased is checked over every possible sample of a small population, and that 95% ranges hold the truth about that often, by simulation. Both are also checked with tallies kept at odds.
 - That rounding doesn't build up is checked on long runs of draws at uneven odds, on long runs of merges, and on large whole numbers that cancel. That a ratio's error doesn't depend on the order is checked with values from 1e-300 to 1e149.
+- That small merges take no longer in a large tally is timed, with each kind of declaration.
 - Overflow, the scale of each kind of odds, whether a `probability` is certain, printing, which reason loading gives, the size of a saved tally, loading one that an earlier release saved, and telling whether a `:real` is whole, have example tests.
 
 The ranges of the fields of `Standards` are checked at run time, and a value outside them panics.

@@ -6,6 +6,10 @@ test "a forgery that loads doesn't crash a question or a merge" {
   var tally = Tally.new()
   tally.declare_denominator("a")
   tally.declare_longest_odds("a", Odds.one_in(10))
+
+  // This leaves a raise waiting, which the label has seen.
+  tally.declare_default_longest_odds(Odds.one_in(5))
+  tally.merge(copy tally)
   tally.add(Event { labels: ["a", "b"], value: :whole(7) }, Odds.one_in(10))
   tally.add(Event { labels: ["c"], value: :whole(Int.max_value()) }, Odds.certain())
 

@@ -7,7 +7,10 @@
 import crc { crc32 }
 
 const signature = "tally"
-const version: u16 = 1
+const version: u16 = 2
+
+// Its contents only lack fields that have defaults, so they're read in the same way.
+const oldest_version: u16 = 1
 
 const version_at = 5
 const size_at = 7
@@ -57,7 +60,7 @@ pub fn unwrap(saved: [u8]) -> [u8] fails BadBytes {
 
   // Another version may lay out the rest differently, so this comes first.
   found = saved.be16(version_at) else fail :cut_short
-  if found != version { fail :unknown_version(found) }
+  if not (oldest_version <= found <= version) { fail :unknown_version(found) }
 
   stated_size = saved.be64(size_at) else fail :cut_short
   checksum_at = saved.size - checksum_size
@@ -73,7 +76,7 @@ pub spec fn is_sound(saved: [u8]) -> Bool {
   checksum_at = saved.size - checksum_size
   checksum_at >= contents_at
     and saved[..version_at] == signature.bytes
-    and saved.be16(version_at) == version
+    and (saved.be16(version_at) is some(found) and oldest_version <= found <= version)
     and (saved.be64(size_at) is some(size) and size == checksum_at - contents_at)
     and saved.be32(checksum_at) == crc.crc32_of(0, saved[..checksum_at])
 }

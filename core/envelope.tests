@@ -17,6 +17,7 @@ test "any change to one byte is refused" {
     saved[at] = saved[at] +% 1
     match at {
       0..=4 => expect unwrap(saved) fails :not_a_tally
+      6 if saved[at] == 1 => expect unwrap(saved) fails :damaged
       5..=6 => expect unwrap(saved) fails :unknown_version(_)
       14 if saved[at] < 8 => expect unwrap(saved) fails :followed_by_more
       7..=14 => expect unwrap(saved) fails :cut_short
@@ -26,7 +27,7 @@ test "any change to one byte is refused" {
 }
 
 test "a later version is named, whatever follows it" {
-  expect unwrap(concat(["tally", [0, 2]])) fails :unknown_version(2)
+  expect unwrap(concat(["tally", [0, 3]])) fails :unknown_version(3)
 }
 
 test "other data isn't taken for a tally that's cut short" {

@@ -48,7 +48,9 @@ test "a merge gives a label the longer of the odds that apply to it in each, eit
     var one_way = copy first, other_way = copy second
     one_way.merge(second)
     other_way.merge(first)
-    expect one_way == expected and other_way == expected
+    for found in [one_way, other_way] {
+      expect found.all_own() == expected.by_label and found.for_tally == expected.for_tally
+    }
   }
 }
 
@@ -61,5 +63,67 @@ test "one more stage lengthens all that was declared, and declares nothing new" 
   ] {
     expect before.kept_at(Odds.one_in(10)) == after
     expect before.kept_at(Odds.certain()) == before
+  }
+}
+
+test "the raises that wait take room by the labels, however many merges there are" {
+  var longest = declared(1, none)
+  for label in ["home", "search"] { longest.declare(label, Odds.certain()) }
+  for one_in in reverse 2..1000 {
+    longest.merge(declared(none, one_in))
+    expect longest.raises.count() <= 3 and longest.of("pay")?.scale() == 999.0
+  }
+}
+
+type Label = a | b | c | d | e | f
+type Host = Int where 0 <= it <= 2
+type OneIn = Int where 1 <= it <= 9
+
+type Step = declare(Label, OneIn) | declare_default(OneIn) | take_in(Host) | take_in_default(OneIn)
+
+// Declarations as README.md describes them, with nothing left waiting. 0 stands for no odds.
+data Plain { own: [Int; 6] = [0; 6], by_default: Int = 0 }
+
+fn Plain.of(self, at: Int) -> Int {
+  if @own[at] > 0 { @own[at] } else { @by_default }
+}
+
+fn Plain.merge(edit self, other: Plain) {
+  for at in 0..6 {
+    if @own[at] > 0 or other.own[at] > 0 { @own[at] = max(@of(at), other.of(at)) }
+  }
+
+  @by_default = max(@by_default, other.by_default)
+}
+
+test "any mix of declarations and merges gives the odds that a plain table does" (
+  steps: [(Host, Step); 40],
+) {
+  var hosts = List.filled(3, LongestOdds.new()), plain = [Plain {}; 3]
+  for (host, step) in steps {
+    match step {
+      :declare(label, one_in) => {
+        hosts[host].declare(label.name, Odds.one_in(one_in))
+        plain[host].own[Int(label)] = max(plain[host].own[Int(label)], one_in)
+      }
+      :declare_default(one_in) => {
+        hosts[host].declare_default(Odds.one_in(one_in))
+        plain[host].by_default = max(plain[host].by_default, one_in)
+      }
+      :take_in(other) => {
+        hosts[host].merge(copy hosts[other])
+        plain[host].merge(copy plain[other])
+      }
+      :take_in_default(one_in) => {
+        hosts[host].merge(declared(none, one_in))
+        plain[host].merge(Plain { by_default: one_in })
+      }
+    }
+
+    kept = hosts[host].kept_at(Odds.one_in(10))
+    for at, label in Label.all {
+      expect (hosts[host].of(label.name)?.scale() else 0.0) == F64(plain[host].of(at))
+      expect (kept.of(label.name)?.scale() else 0.0) == F64(10 * plain[host].of(at))
+    }
   }
 }

@@ -152,3 +152,19 @@ test "a sum that stops being exact in a merge doesn't have to fit" {
   fleet = merged([deepest_debt(), tally_with(1, event("debt", Int.min_value()), one_in: 2)])
   expect fleet.sum("debt").even_if_unreliable().value == F64(i128.min_value())
 }
+
+test "odds that are declared after a merge aren't raised by it, even once saved and loaded" {
+  var fleet = tally_with(40, Event { labels: ["before", "after"] }, one_in: 1)
+  for label in ["before", "spare", "extra"] { fleet.declare_longest_odds(label, Odds.certain()) }
+
+  var sampling = Tally.new()
+  sampling.declare_default_longest_odds(Odds.one_in(100))
+  for _ in 0..each(1..=8) { fleet.merge(sampling) }
+  for label in ["before", "after"] { fleet.declare_longest_odds(label, Odds.certain()) }
+
+  var later = each(fleet, reloaded(fleet))
+  expect "{later.count("before")}" == "40 [unreliable: too few draws]"
+  expect "{later.count("after")}" == "exactly 40"
+  later.merge(sampling)
+  expect "{later.count("after")}" == "40 [unreliable: too few draws]"
+}
