@@ -92,3 +92,35 @@ test "a tally that another process saved in version 1 still loads" {
   add_many(edit tally, 2, event("failed", Int.max_value()), one_in: 1)
   expect Tally.load(version_1) == tally
 }
+
+type Label = a | b | c
+type OneIn = Int where 1 <= it <= 3
+data Row { labels: List<Label>, value: i8, one_in: OneIn }
+
+// The saved size of one certain bundle, less that of the declarations.
+fn size_of(events: [Event], denominators: [Label]) -> Int {
+  var tally = Tally.new()
+  for label in denominators {
+    for name in ["{label}", "other {label}"] { tally.declare_denominator(name) }
+  }
+
+  before = tally.save().size
+  tally.add_bundle(events, Odds.certain())
+  tally.save().size - before
+}
+
+test "a certain bundle's other labels take no more room for being beside thinned events" (
+  rows: List<Row>,
+  others: List<List<Label>>,
+  denominators: List<Label>,
+) {
+  thinned = rows.map(row => Event {
+    labels: row.labels.map(label => "{label}"),
+    value: :whole(row.value),
+    own_odds: Odds.one_in(row.one_in),
+  })
+
+  kept = others.map(labels => Event { labels: labels.map(label => "other {label}") })
+  expect size_of(thinned + kept, denominators)
+    == size_of(thinned, denominators) + size_of(kept, denominators)
+}
