@@ -37,6 +37,7 @@ None.
 17. A label that was recorded in a tally kept at uncertain odds is never called exact in the receiver.
 18. A ratio of two labels' counts is never reliable if one more event of either label alone, at that
     label's declared longest odds, would leave its error with too few effective draws.
+19. In a certain bundle, thinning some events adds cost only for the labels that those events have.
 
 All of these hold for merged and loaded tallies too.
 
@@ -57,8 +58,8 @@ All of these hold for merged and loaded tallies too.
 - The event that rule 18 imagines is measured against the ratio as it stands, and doesn't move it.
 - A rate with no failures can have both `:no_spread` and `:may_have_missed_events`.
 - If floats can't show how an error is shared, the answer is marked as having too few draws. That
-  takes sampled values above about 1e75 or below 1e-75, or a ratio whose error comes from draws that
-  have just one of its labels and are millions of times smaller than the rest.
+  takes sampled values above about 1e75 or below 1e-75, or a ratio whose error comes from draws in
+  which just one of its labels was sampled, and that are millions of times smaller than the rest.
 - A printed estimate has enough decimal places to show two digits of its error. If that would take
   over 100, it's printed with an exponent.
 - A total of whole numbers that were all certain has to fit in a merge even if its label is declared

@@ -176,7 +176,7 @@ In these cases a range holds the truth less often than it should, even if the an
 - A ratio's denominator is a sum of gains and losses, and is within a few standard errors of zero.
 - The odds are so near to certain that less than one event is likely to have been dropped.
 
-A tally keeps no events. It takes under 1 KB for each label, and about 600 bytes more for each denominator that the label is sampled with. In bench/main.stet, one core records over 2 million events a second.
+A tally keeps no events. It takes under 1 KB for each label, and about 600 bytes more for each denominator that the label is sampled with. In a certain bundle, that only concerns the labels of thinned events. In bench/main.stet, one core records over 2 million events a second.
 
 A saved tally takes about as many bytes as it does in memory. Merging, saving and loading each take a microsecond or two for each label, however many events were recorded. Over a run of merges, only the labels that come in count, whatever is declared and however many the receiver holds. A merge at uncertain odds takes about three times as long with one denominator, and makes a scaled copy of the other tally while it works. It samples each of that tally's labels with every denominator that the tally recorded, so its time and size go by the number of labels times the number of those denominators.
 
@@ -215,7 +215,7 @@ The proofs stop at floating-point arithmetic, so the rest is only tested:
 - **How far a merge's odds scale totals and lengthen declared odds, and the errors and warnings that follow.** They're compared with the textbook version too, with tallies kept within kept tallies.
 - That sums and their variances are unbiased is checked over every possible sample of a small population, and that 95% ranges hold the truth about that often, by simulation. Both are also checked with tallies kept at odds.
 - That rounding doesn't build up is checked on long runs of draws at uneven odds, on long runs of merges, and on large whole numbers that cancel. That a ratio's error doesn't depend on the order is checked with values from 1e-300 to 1e149.
-- That small merges take no longer in a large tally is timed, with each kind of declaration.
+- That small merges take no longer in a large tally is timed, with each kind of declaration. That thinning in a certain bundle adds no cost for its other labels is timed for 1,000 denominators, and checked by saved size on generated bundles.
 - Overflow, the scale of each kind of odds, whether a `probability` is certain, printing, which reason loading gives, the size of a saved tally, loading one that an earlier release saved, and telling whether a `:real` is whole, have example tests.
 
 The ranges of the fields of `Standards` are checked at run time, and a value outside them panics.

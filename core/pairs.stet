@@ -42,6 +42,19 @@ pub fn Pairs.add_bundle(edit self, events: [Event], subtotals: Map<Text, Subtota
 
   if not is_sampled(events, odds) { return }
 
+  // A label that was certain to be kept adds to no variance. So for its ratios, this draw is like
+  // one that has only the other label, and those need no pair.
+  if odds.is_certain() {
+    @add_draw(events, subtotals.filter((_, subtotal) => subtotal.count.is_sampled), odds)
+  } else {
+    @add_draw(events, subtotals, odds)
+  }
+}
+
+// `subtotals` are those of the labels that were sampled in `events`.
+fn Pairs.add_draw(edit self, events: [Event], subtotals: Map<Text, Subtotal>, odds: Odds) {
+  claim every label: Text { @is_denominator(label) == (old self).is_denominator(label) }
+
   thinning = Thinning.of(events, odds, label => @is_denominator(label))
   for label, subtotal in subtotals {
     var within = Spreads.of_decision(subtotal, subtotal, odds.unit_variance())
@@ -216,13 +229,13 @@ pub fn Pairs.variance(self, numerator: Quantity, denominator: Quantity, ratio: F
   paired.by_measures[Int(above)][Int(below)].variance_with_unpaired(all_above, all_below, ratio)
 }
 
-// A label has no entry until it has been in a bundle in which something was sampled.
+// A label has no entry until it has been sampled.
 fn Pairs.within(self, label: Str, numerator: Measure) -> Scatter {
   within = @within_label.get(label) else return Scatter.new()
   within.by_numerator[Int(numerator)]
 }
 
-// Two labels have no entry until they have been in such a bundle together.
+// Two labels have no entry until they have been sampled in the same draw.
 fn Pairs.between(self, numerator: Str, denominator: Str) -> Between {
   @by_denominator[denominator].get(numerator) else Between {}
 }

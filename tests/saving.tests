@@ -1,5 +1,5 @@
 import sampled { Event, Odds, Standards, Tally }
-import ./helpers { add_many, event, reloaded }
+import ./helpers { add_many, event, is_close, reloaded }
 
 const awkward = "line\n\"quote"
 
@@ -91,6 +91,30 @@ test "a tally that another process saved in version 1 still loads" {
   tally.add_bundle([event("request"), event("query", 4)], Odds.one_in(8))
   add_many(edit tally, 2, event("failed", Int.max_value()), one_in: 1)
   expect Tally.load(version_1) == tally
+}
+
+// It holds what `add_traces` records, with pairs for the certain bundles too, and a label whose sum
+// has an error of NaN.
+const version_1_thinned: [u8] = embed "version_1_thinned.tally"
+
+fn add_traces(edit tally: Tally) {
+  for label in ["request", "debug"] { tally.declare_denominator(label) }
+  for n in 1..=40 {
+    debug = Event { ..event("debug", n), own_odds: Odds.one_in(10) }
+    tally.add_bundle([event("request", 7), debug], Odds.one_in(1 + n % 2))
+  }
+}
+
+test "thinned bundles that were saved in version 1 combine with those recorded now" {
+  var loaded = Tally.load(version_1_thinned), fresh = Tally.new()
+  add_traces(edit loaded)
+  for _ in 0..2 { add_traces(edit fresh) }
+
+  (above, below) = each(("debug", "request"), ("request", "debug"))
+  expect loaded.ratio(:sum(above), :count(below))?.even_if_unreliable() is some(found)
+    and fresh.ratio(:sum(above), :count(below))?.even_if_unreliable() is some(wanted)
+    and is_close(found.standard_error, wanted.standard_error)
+    and (found.value, found.effective_draws) == (wanted.value, wanted.effective_draws)
 }
 
 type Label = a | b | c
