@@ -52,6 +52,9 @@ fn Amount.is_zero(self) -> Bool {
 }
 
 pub fn Amount.kept_at(self, odds: Odds) -> Amount {
+  // Whatever the odds, a zero that has no variance doesn't get any.
+  claim if @scaled() == 0.0 and @variance == 0.0 { result.variance == 0.0 }
+
   if odds.is_certain() { return self }
 
   // The variance from inner stages is scaled once, and not squared, because the square of the
