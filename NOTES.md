@@ -38,6 +38,8 @@ None.
 18. A ratio of two labels' counts is never reliable if one more event of either label alone, at that
     label's declared longest odds, would leave its error with too few effective draws.
 19. In a certain bundle, thinning some events adds cost only for the labels that those events have.
+20. Whatever the odds, a zero adds nothing to a sum's error. Nor does a draw whose values cancel, with
+    no sampling inside it.
 
 All of these hold for merged and loaded tallies too.
 
@@ -70,6 +72,8 @@ All of these hold for merged and loaded tallies too.
   hold. The merge isn't refused, and no answer could tell the two apart.
 - A sum that has overflowed a float stays that way. So with huge values of both signs, whether it
   overflows can depend on the order of merges, as it does on the order of events.
+- A zero at very long odds also leaves alone the error of a ratio that uses its label's sum, unless
+  the other side counts that event. A sum that was saved with an error of NaN keeps it.
 - A saved number of draws or exact total takes only the bytes that it needs, so a label's size grows
   by at most about 70 bytes as they do.
 - A label with its own longest odds can take another 25 bytes or so, and a second copy of its name,

@@ -215,6 +215,7 @@ The proofs stop at floating-point arithmetic, so the rest is only tested:
 - **How far a merge's odds scale totals and lengthen declared odds, and the errors and warnings that follow.** They're compared with the textbook version too, with tallies kept within kept tallies.
 - That sums and their variances are unbiased is checked over every possible sample of a small population, and that 95% ranges hold the truth about that often, by simulation. Both are also checked with tallies kept at odds.
 - That rounding doesn't build up is checked on long runs of draws at uneven odds, on long runs of merges, and on large whole numbers that cancel. That a ratio's error doesn't depend on the order is checked with values from 1e-300 to 1e149.
+- That a zero, or a draw whose values cancel, adds nothing to a sum's error is checked at chances down to 1e-300, through up to four stages.
 - That small merges take no longer in a large tally is timed, with each kind of declaration. That thinning in a certain bundle adds no cost for its other labels is timed for 1,000 denominators, and checked by saved size on generated bundles.
 - Overflow, the scale of each kind of odds, whether a `probability` is certain, printing, which reason loading gives, the size of a saved tally, loading one that an earlier release saved, and telling whether a `:real` is whole, have example tests.
 

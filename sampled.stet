@@ -22,7 +22,7 @@ import ./core/quantity as quantity_types
 import ./core/ratio { divide }
 import ./core/standards as standards_types
 import ./core/total { Total }
-import ./core/variance { Variance }
+import ./core/variance { Variance, weighted }
 
 pub type Measure = quantity_types.Measure
 
@@ -427,7 +427,8 @@ fn Tally.would_swamp(self, label: Str, size: F64, variance: Variance) -> Bool {
   if odds.is_certain() { return false }
 
   minimum = standards_types.effective_minimum(@standards)
-  variance.with_draw(odds.unit_variance() * size * size).effective_draws(at_most: minimum) < minimum
+  added = weighted(odds.unit_variance(), size, size)
+  variance.with_draw(added).effective_draws(at_most: minimum) < minimum
 }
 
 // The claims are written in terms of these definitions, which are never compiled.

@@ -8,6 +8,7 @@ import bytes { Bytes }
 import ./event { Value }
 import ./fine_sum { FineSum }
 import ./odds { Odds }
+import ./variance { weighted }
 
 pub type Amount {
   // The total of the values as they were recorded, and the total once they're scaled up.
@@ -52,9 +53,6 @@ fn Amount.is_zero(self) -> Bool {
 }
 
 pub fn Amount.kept_at(self, odds: Odds) -> Amount {
-  // Whatever the odds, a zero that has no variance doesn't get any.
-  claim if @scaled() == 0.0 and @variance == 0.0 { result.variance == 0.0 }
-
   if odds.is_certain() { return self }
 
   // The variance from inner stages is scaled once, and not squared, because the square of the
@@ -63,7 +61,7 @@ pub fn Amount.kept_at(self, odds: Odds) -> Amount {
   Amount {
     unscaled: @unscaled,
     scaled_up: FineSum.of(odds.scale() * total),
-    variance: odds.scale() * @variance + odds.unit_variance() * total * total,
+    variance: odds.scale() * @variance + weighted(odds.unit_variance(), total, total),
     exact: none,
     is_sampled: true,
     has_error: @has_error or not @is_zero(),

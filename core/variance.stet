@@ -6,6 +6,12 @@ pub data Variance { total: F64, squares: F64 }
 // Without this, rounding could leave 30 equal draws just short of 30.
 const rounding_allowance = 1.000001
 
+// A draw's term in a variance or a covariance. At very long odds its weight overflows to infinity,
+// but a zero still adds nothing.
+pub inline fn weighted(weight: F64, first: F64, second: F64) -> F64 {
+  if first == 0.0 or second == 0.0 { 0.0 } else { weight * first * second }
+}
+
 pub fn Variance.with_draw(self, added: F64) -> Variance {
   Variance { total: @total + added, squares: @squares + added * added }
 }
