@@ -168,11 +168,15 @@ At odds that aren't certain:
 - Each of the longest odds that it declared, as its default or for a label, is first lengthened by the merge's. So a host's "always kept" becomes the merge's own odds. Declarations then combine as usual.
 - **A tally that was dropped leaves no trace, and nor do its declarations.** If all of a label's tallies might be dropped, declare its longest odds, over all stages, in the receiver too.
 
+**A dropped tally can hide an outage behind a reliable answer, even if you declare those odds.** They only allow for one missed event, and nothing that was recorded can show how much a dropped tally held. Say that you keep 1 tally in 10, and 100 of those have 5 failures each. The count is a reliable 5000 (4070 to 5930). If one more tally had 20,000 failures, you get that same answer nine times in ten.
+
+**So always keep an unusual tally, such as one with many failures, and merge it at certain odds.** The count is then a reliable 25000 (24070 to 25930). Decide what's unusual from the tally itself, before you sample the rest.
+
 ## Method and cost
 Totals use the Horvitz–Thompson estimator, which assumes that each decision to keep something was independent of the others. Ranges use the normal approximation, at 95% by default, and a ratio's error is first-order. Effective draws are (Σv)² / Σv², where v is the variance that each draw adds (Welch–Satterthwaite).
 
 In these cases a range holds the truth less often than it should, even if the answer is called reliable:
-- **The sample missed a whole kind of event,** such as all of a label's events that had long odds. Declaring those odds guards against that, while `declare_sampled` only catches it if the label's other events were certain. **But declared odds can't foresee a dropped huge value or a large bundle,** or a value that's unlike all that were kept. So ask for a success or failure rate as a ratio of counts, and not as an average or a sum of ones and zeros.
+- **The sample missed a whole kind of event,** such as all of a label's events that had long odds. Declaring those odds guards against that, while `declare_sampled` only catches it if the label's other events were certain. **But declared odds can't foresee a dropped huge value, or a large bundle or tally,** or a value that's unlike all that were kept. So ask for a success or failure rate as a ratio of counts, and not as an average or a sum of ones and zeros.
 - A ratio's denominator is a sum of gains and losses, and is within a few standard errors of zero.
 - The odds are so near to certain that less than one event is likely to have been dropped.
 

@@ -143,3 +143,16 @@ test "a kept tally needs room for just one draw, and changes nothing if there's 
   expect receiver.merge(one, Odds.one_in(2)) fails TooLarge { label: "tick" }
   expect receiver.save() == full.save()
 }
+
+test "a dropped outage can't show, but one that's always kept is added as it is" {
+  var fleet = Tally.new()
+  fleet.declare_longest_odds("failed", Odds.one_in(10))
+  for _ in 0..100 {
+    fleet.merge(tally_with(5, event("failed"), one_in: 1), Odds.one_in(10))
+  }
+
+  expect "{fleet.count("failed")}" == "5000 (4070 to 5930)"
+
+  fleet.merge(tally_with(20_000, event("failed"), one_in: 1), Odds.certain())
+  expect "{fleet.count("failed")}" == "25000 (24070 to 25930)"
+}
