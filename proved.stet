@@ -262,7 +262,6 @@ proof fn merge_keeps_odds(
   claim holds_odds(after, calls, label)
 
   prove identical(calls[..earlier.size], earlier)
-  prove identical(all_calls(calls), all_calls(earlier) + all_calls(history.calls))
   prove has_own_odds(calls, label)
     == (has_own_odds(earlier, label) or has_own_odds(history.calls, label))
   prove has_default_odds(calls) == (has_default_odds(earlier) or has_default_odds(history.calls))

@@ -42,7 +42,6 @@ fn Raises.first_after(self, seen: Int) -> Int {
   claim 0 <= result <= @peaks.size
   claim every at in 0..@peaks.size { (at < result) == (@peaks[at].number <= seen) }
 
-  proof all_in_order(self)
   @peaks.partition_point(peak => peak.number <= seen)
 }
 
