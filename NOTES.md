@@ -77,7 +77,7 @@ All of these hold for merged and loaded tallies too.
 - A saved number of draws or exact total takes only the bytes that it needs, so a label's size grows
   by at most about 70 bytes as they do.
 - A label with its own longest odds can take another 25 bytes or so, and a second copy of its name,
-  once tallies with default odds have been merged in. Of every N such merges into a tally that has N
-  such labels, one visits them all.
+  once tallies with default odds have been merged in. If a tally has N such labels, about one in
+  N of those merges visits them all.
 - Bytes whose signature, version or stated size was changed are refused for what they then seem to
   be, such as cut short, and not as damaged.
