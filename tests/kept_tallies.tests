@@ -91,6 +91,23 @@ test "a rate works over kept tallies, until one hasn't declared its denominator"
   expect failure_rate(fleet) fails Undeclared { label: "request" }
 }
 
+test "a rate works over kept tallies whose bundles were thinned" {
+  log = Event { labels: ["log"], own_odds: Odds.one_in(4) }
+  var fleet = Tally.new()
+  for n in 0..60 {
+    var host = Tally.new()
+    host.declare_denominator("request")
+    host.add_bundle([event("request")] + List.filled(1 + n / 20, log), Odds.certain())
+    fleet.merge(host, Odds.one_in(5))
+  }
+
+  expect "{fleet.count("request")}" == "300 (232 to 368)"
+  expect "{fleet.count("log")}" == "2400 (1790 to 3010)"
+  expect fleet.ratio(:count("log"), :count("request")) is some(:reliable(rate))
+    and "{rate}" == "8.00 (7.08 to 8.92)"
+    and (rate.draws, rate.effective_draws) == (60, 40)
+}
+
 test "a kept tally is one draw, however many events it holds" {
   host = tally_with(1000, event("request"), one_in: 1)
   expect "{each_kept(List.filled(30, host), one_in: 10).count("request")}"

@@ -107,6 +107,26 @@ test "a denominator that one tally recorded without declaring is lost for good" 
   expect failure_rate(fleet) fails Undeclared { label: "request" }
 }
 
+test "a label that's lost as a denominator still has its ratios over itself" {
+  var tally = Tally.new(), undeclared = Tally.new()
+  tally.declare_denominator("request")
+  for value in 1..=50 {
+    tally.add(event("request", value), Odds.one_in(10))
+    undeclared.add(event("request", 50 + value), Odds.one_in(10))
+  }
+
+  tally.merge(undeclared)
+  expect failure_rate(tally) fails Undeclared { label: "request" }
+  for answer in [tally.average("request"), tally.ratio(:sum("request"), :count("request"))] {
+    expect answer is some(:reliable(mean))
+      and "{mean}" == "50.5 (45.1 to 55.9)"
+      and (mean.draws, mean.effective_draws) == (100, 55)
+  }
+
+  expect tally.ratio(:count("request"), :sum("request")) is some(:reliable(inverse))
+    and "{inverse}" == "0.0198 (0.0177 to 0.0219)"
+}
+
 test "the receiver's labels come first, and then the other's new ones in their order" {
   ours = tally_with(1, Event { labels: ["m", "c"] }, one_in: 1)
   theirs = tally_with(1, Event { labels: ["z", "c", "a", "m"] }, one_in: 2)

@@ -70,6 +70,14 @@ test "a failure rate is uncertain even if every failure was kept" {
   expect "{per_request(tally, "failed")}" == "0.01000 (0.00806 to 0.01194)"
 }
 
+test "a rate's range isn't cut off at zero" {
+  var tally = over_requests()
+  add_many(edit tally, 99, event("request"), one_in: 10)
+  tally.add(Event { labels: ["request", "failed"] }, Odds.one_in(10))
+  expect "{per_request(tally, "failed")}"
+    == "0.0100 (-0.0085 to 0.0285) [unreliable: too few draws, dominated by a few heavily scaled draws]"
+}
+
 test "labels that are kept together have a steadier ratio than labels that are kept apart" {
   var together = over_requests(), apart = over_requests()
   for trace_number in 0..100 {

@@ -88,6 +88,16 @@ test "large whole numbers keep their last digits once their total isn't exact" {
   expect declared.sum("busy").even_if_unreliable().value == 4000.0
 }
 
+test "a range can be narrower than a float's last digit" {
+  var tally = Tally.new()
+  tally.add(event("bytes", 4_000_000_000_000_000_000), Odds.certain())
+  add_many(edit tally, 100, event("bytes", 1), one_in: 2)
+  expect tally.sum("bytes") is :reliable(sum)
+    and sum.exact is none
+    and sum.standard_error.to_fixed(2) == "14.14"
+    and (sum.value, sum.low, sum.high) == (4e18, 4e18, 4e18)
+}
+
 test "rounding within a sampled bundle isn't mistaken for scaling" {
   start = 1_800_000_000_000_000_000
   var tally = Tally.new()

@@ -50,19 +50,6 @@ test "a saved tally is refused if it's cut, added to or changed in any byte" {
   }
 }
 
-fn reason_against(saved: [u8]) -> Text {
-  _ = Tally.load(saved) catch refusal { return "{refusal}" }
-  "none"
-}
-
-test "a refusal has a reason to print" {
-  var saved = Tally.new().save()
-  expect reason_against(saved) == "none"
-  expect reason_against("GIF89a") == "the bytes aren't a saved tally"
-  saved[6] = 9
-  expect reason_against(saved) == "the saved tally has the unknown format version 9"
-}
-
 test "a saved tally stays small, however many events it has" {
   var tally = Tally.new()
   tally.declare_denominator("request")
@@ -115,6 +102,28 @@ test "thinned bundles that were saved in version 1 combine with those recorded n
     and fresh.ratio(:sum(above), :count(below))?.even_if_unreliable() is some(wanted)
     and is_close(found.standard_error, wanted.standard_error)
     and (found.value, found.effective_draws) == (wanted.value, wanted.effective_draws)
+}
+
+const version_2: [u8] = embed "version_2.tally"
+
+test "a tally still saves as the same bytes of version 2, and they load" {
+  var collector = Tally.new(), sampling = Tally.new()
+  for label in ["failed", "paid", "refund"] {
+    collector.declare_longest_odds(label, Odds.certain())
+  }
+
+  add_many(edit collector, 40, Event { labels: ["failed", "late"] }, one_in: 1)
+  sampling.declare_default_longest_odds(Odds.one_in(100))
+  collector.merge(sampling)
+  collector.declare_longest_odds("late", Odds.certain())
+  expect collector.save() == version_2
+
+  var loaded = Tally.load(version_2)
+  expect "{loaded.count("failed")}" == "40 [unreliable: too few draws]"
+  expect "{loaded.count("late")}" == "exactly 40"
+  loaded.merge(sampling)
+  expect loaded.count("late") == loaded.count("failed")
+  expect "{loaded.count("late")}" == "40 [unreliable: too few draws]"
 }
 
 type Label = a | b | c

@@ -106,6 +106,15 @@ test "a label that never arrived is exactly zero only while nothing has been sam
   expect "{tally.count("rare")}" == "0 [unreliable: too few draws]"
 }
 
+test "an event with no labels adds no label, but shows whether anything is sampled" {
+  var tally = Tally.new()
+  tally.add(Event { labels: [] }, Odds.certain())
+  expect "{tally.count("rare")}" == "exactly 0 [unreliable: too few draws]"
+  tally.add(Event { labels: [] }, Odds.one_in(2))
+  expect "{tally.count("rare")}" == "0 [unreliable: too few draws]"
+  expect tally.labels().is_empty()
+}
+
 test "a float counts as a whole number only if an Int holds it" {
   var tally = Tally.new()
   limit = F64.powi(2.0, 63)
