@@ -7,18 +7,19 @@ import ./odds { Odds }
 import ./quantity { Measure }
 import ./spread { Spread }
 
-// One for each measure of a numerator's label, over each measure of a denominator's.
-pub type Spreads { by_measures: [[Spread; 2]; 2] = [[Spread.new(); 2]; 2] }
+// What one draw adds to the ratios of a pair of labels: a Spread for each measure of the
+// numerator's label, over each measure of the denominator's.
+pub type PairDraw { by_measures: [[Spread; 2]; 2] = [[Spread.new(); 2]; 2] }
 
 // What one decision kept of two labels.
-pub inline fn Spreads.of_decision(
+pub inline fn PairDraw.of_decision(
   numerator: Subtotal,
   denominator: Subtotal,
   weight: F64,
-) -> Spreads {
+) -> PairDraw {
   (y_count, y_sum) = (numerator.count.scaled(), numerator.sum.scaled())
   (x_count, x_sum) = (denominator.count.scaled(), denominator.sum.scaled())
-  Spreads {
+  PairDraw {
     by_measures: [
       [Spread.of_draw(y_count, x_count, weight), Spread.of_draw(y_count, x_sum, weight)],
       [Spread.of_draw(y_sum, x_count, weight), Spread.of_draw(y_sum, x_sum, weight)],
@@ -26,11 +27,11 @@ pub inline fn Spreads.of_decision(
   }
 }
 
-pub fn Spreads.at(self, above: Measure, below: Measure) -> edit Spread {
+pub fn PairDraw.at(self, above: Measure, below: Measure) -> edit Spread {
   @by_measures[Int(above)][Int(below)]
 }
 
-fn Spreads.merge(edit self, other: Spreads) {
+fn PairDraw.merge(edit self, other: PairDraw) {
   for above in Measure.all {
     for below in Measure.all { @at(above, below).merge(other.at(above, below)) }
   }
@@ -38,9 +39,9 @@ fn Spreads.merge(edit self, other: Spreads) {
 
 // The decisions that were about single events of a bundle.
 pub type Thinning {
-  within_label: Map<Text, Spreads> = Map(),
+  within_label: Map<Text, PairDraw> = Map(),
   // For each denominator, the other labels that were on a thinned event with it.
-  by_denominator: Map<Text, Map<Text, Spreads>> = Map(),
+  by_denominator: Map<Text, Map<Text, PairDraw>> = Map(),
 }
 
 pub fn Thinning.of(events: [Event], odds: Odds, is_denominator: fn(Str) -> Bool) -> Thinning {
@@ -50,15 +51,15 @@ pub fn Thinning.of(events: [Event], odds: Odds, is_denominator: fn(Str) -> Bool)
 
     // This weight is the first term of the variance in `Amount.kept_at`.
     kept = Subtotal.unscaled(event)
-    spreads = Spreads.of_decision(kept, kept, odds.scale() * event.own_odds.unit_variance())
+    thinned = PairDraw.of_decision(kept, kept, odds.scale() * event.own_odds.unit_variance())
     labels = Set.of(event.labels)
     for label in labels {
-      thinning.within_label.get_or_insert(label, Spreads {}).merge(spreads)
+      thinning.within_label.get_or_insert(label, PairDraw {}).merge(thinned)
       if not is_denominator(label) { continue }
 
       edit numerators = thinning.by_denominator.get_or_insert(label, Map())
       for other in labels {
-        if other != label { numerators.get_or_insert(other, Spreads {}).merge(spreads) }
+        if other != label { numerators.get_or_insert(other, PairDraw {}).merge(thinned) }
       }
     }
   }
@@ -67,22 +68,22 @@ pub fn Thinning.of(events: [Event], odds: Odds, is_denominator: fn(Str) -> Bool)
 }
 
 // Adds the thinned events that have this label to the decision about their bundle.
-pub fn Thinning.add_within(self, label: Str, edit draw: Spreads) {
-  if @within_label.get(label) is some(spreads) { draw.merge(spreads) }
+pub fn Thinning.add_within(self, label: Str, edit draw: PairDraw) {
+  if @within_label.get(label) is some(thinned) { draw.merge(thinned) }
 }
 
 // The same, for the thinned events that have either of two labels.
-pub fn Thinning.add_between(self, numerator: Str, denominator: Str, edit draw: Spreads) {
+pub fn Thinning.add_between(self, numerator: Str, denominator: Str, edit draw: PairDraw) {
   if @within_label.is_empty() { return }
 
-  all_above = @within_label.get(numerator) else Spreads {}
-  all_below = @within_label.get(denominator) else Spreads {}
-  var spreads = @by_denominator.get(denominator)?.get(numerator) else Spreads {}
+  all_above = @within_label.get(numerator) else PairDraw {}
+  all_below = @within_label.get(denominator) else PairDraw {}
+  var thinned = @by_denominator.get(denominator)?.get(numerator) else PairDraw {}
   for above in Measure.all {
     for below in Measure.all {
-      spreads.at(above, below).add_unpaired(all_above.at(above, below), all_below.at(above, below))
+      thinned.at(above, below).add_unpaired(all_above.at(above, below), all_below.at(above, below))
     }
   }
 
-  draw.merge(spreads)
+  draw.merge(thinned)
 }

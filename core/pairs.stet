@@ -3,11 +3,11 @@
 
 import bytes { Bytes }
 import ./bundle { Subtotal, is_sampled }
-import ./decisions { Spreads, Thinning }
+import ./decisions { PairDraw, Thinning }
 import ./event { Event }
 import ./odds { Odds }
 import ./quantity { Measure, Quantity }
-import ./scatter { Scatter }
+import ./ratio_variance { RatioVariance }
 import ./variance { Variance }
 
 // Following every pair of labels would cost the square of the labels in a bundle, so a label is
@@ -19,10 +19,10 @@ pub type Pairs {
 }
 
 // Each of a label's two measures, over its other one.
-type Within { by_numerator: [Scatter; 2] = [Scatter.new(); 2] }
+type Within { by_numerator: [RatioVariance; 2] = [RatioVariance.new(); 2] }
 
 // Each measure of a numerator's label, over each measure of a denominator's.
-type Between { by_measures: [[Scatter; 2]; 2] = [[Scatter.new(); 2]; 2] }
+type Between { by_measures: [[RatioVariance; 2]; 2] = [[RatioVariance.new(); 2]; 2] }
 
 pub Pairs is Bytes
 pub Within is Bytes
@@ -57,27 +57,27 @@ fn Pairs.add_draw(edit self, events: [Event], subtotals: Map<Text, Subtotal>, od
 
   thinning = Thinning.of(events, odds, label => @is_denominator(label))
   for label, subtotal in subtotals {
-    var within = Spreads.of_decision(subtotal, subtotal, odds.unit_variance())
+    var within = PairDraw.of_decision(subtotal, subtotal, odds.unit_variance())
     thinning.add_within(label, edit within)
     @within_label.get_or_insert_by(label, () => Within {}).add_draw(within)
 
     edit numerators = @by_denominator.get(label) else continue
     for other_label, other in subtotals {
       if other_label == label { continue }
-      var between = Spreads.of_decision(other, subtotal, odds.unit_variance())
+      var between = PairDraw.of_decision(other, subtotal, odds.unit_variance())
       thinning.add_between(other_label, label, edit between)
       numerators.get_or_insert_by(other_label, () => Between {}).add_draw(between)
     }
   }
 }
 
-fn Within.add_draw(edit self, draw: Spreads) {
+fn Within.add_draw(edit self, draw: PairDraw) {
   for above in Measure.all {
     @by_numerator[Int(above)].add_draw(draw.at(above, above.other()))
   }
 }
 
-fn Between.add_draw(edit self, draw: Spreads) {
+fn Between.add_draw(edit self, draw: PairDraw) {
   for above in Measure.all {
     for below in Measure.all {
       @by_measures[Int(above)][Int(below)].add_draw(draw.at(above, below))
@@ -92,7 +92,7 @@ pub fn Pairs.as_one_draw(self, totals: Map<Text, Subtotal>, odds: Odds) -> Pairs
 
   var kept = Pairs.new()
   for label, total in totals {
-    decision = Spreads.of_decision(total, total, odds.unit_variance())
+    decision = PairDraw.of_decision(total, total, odds.unit_variance())
     kept.within_label[label] = @within_kept_by(decision, label, odds)
   }
 
@@ -101,7 +101,7 @@ pub fn Pairs.as_one_draw(self, totals: Map<Text, Subtotal>, odds: Odds) -> Pairs
     below = totals.get(denominator) else continue
     for label, above in totals {
       if label == denominator { continue }
-      decision = Spreads.of_decision(above, below, odds.unit_variance())
+      decision = PairDraw.of_decision(above, below, odds.unit_variance())
       numerators[label] = @between_kept_by(decision, label, denominator, odds)
     }
   }
@@ -110,7 +110,7 @@ pub fn Pairs.as_one_draw(self, totals: Map<Text, Subtotal>, odds: Odds) -> Pairs
 }
 
 // As in `Amount.kept_at`, what the earlier decisions add to the variance is scaled once.
-fn Pairs.within_kept_by(self, decision: Spreads, label: Str, odds: Odds) -> Within {
+fn Pairs.within_kept_by(self, decision: PairDraw, label: Str, odds: Odds) -> Within {
   var draw = copy decision
   for above in Measure.all {
     earlier = @within(label, above).spread
@@ -124,7 +124,7 @@ fn Pairs.within_kept_by(self, decision: Spreads, label: Str, odds: Odds) -> With
 
 fn Pairs.between_kept_by(
   self,
-  decision: Spreads,
+  decision: PairDraw,
   numerator: Str,
   denominator: Str,
   odds: Odds,
@@ -230,8 +230,8 @@ pub fn Pairs.variance(self, numerator: Quantity, denominator: Quantity, ratio: F
 }
 
 // A label has no entry until it has been sampled.
-fn Pairs.within(self, label: Str, numerator: Measure) -> Scatter {
-  within = @within_label.get(label) else return Scatter.new()
+fn Pairs.within(self, label: Str, numerator: Measure) -> RatioVariance {
+  within = @within_label.get(label) else return RatioVariance.new()
   within.by_numerator[Int(numerator)]
 }
 

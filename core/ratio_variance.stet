@@ -1,5 +1,5 @@
-// How a ratio's variance is shared among its draws, for a ratio that isn't known until they have
-// all arrived.
+// The Variance of a ratio that isn't known until all of its draws have arrived. A Spread gives the
+// total of what the draws add. This also keeps their squares, which say how evenly they share it.
 //
 // A draw's variance is a quadratic in the ratio, so the sum of their squares is a quartic. That's
 // kept around the slope that fits best, for the same reason that a Spread is.
@@ -9,7 +9,7 @@ import ./fine_sum { FineSum }
 import ./spread { Spread }
 import ./variance { Variance }
 
-pub type Scatter {
+pub type RatioVariance {
   pub readonly spread: Spread = Spread.new(),
   // The coefficients of the powers of (ratio - center), lowest first.
   quartic: [F64; 5] = [0.0; 5],
@@ -20,15 +20,15 @@ pub type Scatter {
   draws: F64 = 0.0,
 }
 
-pub Scatter is Bytes
+pub RatioVariance is Bytes
 
 // A float can't hold the square of anything much smaller.
 const least_to_square = 1e-150
 
-pub fn Scatter.new() -> Scatter { Scatter {} }
+pub fn RatioVariance.new() -> RatioVariance { RatioVariance {} }
 
-// `draw` is of all the decisions that were made about one bundle.
-pub fn Scatter.add_draw(edit self, draw: Spread) {
+// `draw` is of all the decisions that were made about one bundle or one kept tally.
+pub fn RatioVariance.add_draw(edit self, draw: Spread) {
   old_center = @center()
   @spread.merge(draw)
   center = @center()
@@ -44,7 +44,7 @@ pub fn Scatter.add_draw(edit self, draw: Spread) {
 }
 
 // Adds all of another's draws.
-pub fn Scatter.merge(edit self, other: Scatter) {
+pub fn RatioVariance.merge(edit self, other: RatioVariance) {
   old_center = @center()
   @spread.merge(other.spread)
   center = @center()
@@ -59,16 +59,16 @@ pub fn Scatter.merge(edit self, other: Scatter) {
 }
 
 // For two totals that have all of their draws in common.
-pub fn Scatter.variance(self, ratio: F64) -> Variance {
+pub fn RatioVariance.variance(self, ratio: F64) -> Variance {
   Variance { total: @spread.around(ratio), squares: moved(@quartic, ratio - @center())[0] }
 }
 
 // For two totals that have only these draws in common. `all_y` is of every draw that has the
 // numerator, and `all_x` of every draw that has the denominator.
-pub fn Scatter.variance_with_unpaired(
+pub fn RatioVariance.variance_with_unpaired(
   self,
-  all_y: Scatter,
-  all_x: Scatter,
+  all_y: RatioVariance,
+  all_x: RatioVariance,
   ratio: F64,
 ) -> Variance {
   var spread = @spread
@@ -92,7 +92,7 @@ fn unpaired_squares(all: FineSum, paired: FineSum, draws: F64, unpaired_variance
 }
 
 // Tiny denominators give a huge slope, and the quartic would lack the terms to come back from it.
-fn Scatter.center(self) -> F64 {
+fn RatioVariance.center(self) -> F64 {
   if @spread.xx.rounded < least_to_square { 0.0 } else { @spread.slope() }
 }
 
