@@ -4,7 +4,7 @@
 import ./bundle { Subtotal }
 import ./event { Event }
 import ./odds { Odds }
-import ./quantity { Measure }
+import ./quantity { Measure, each_ratio }
 import ./spread { Spread }
 
 // What one draw adds to the ratios of a pair of labels: a Spread for each measure of the
@@ -32,9 +32,7 @@ pub fn PairDraw.at(self, above: Measure, below: Measure) -> edit Spread {
 }
 
 fn PairDraw.merge(edit self, other: PairDraw) {
-  for above in Measure.all {
-    for below in Measure.all { @at(above, below).merge(other.at(above, below)) }
-  }
+  each_ratio((above, below) => @at(above, below).merge(other.at(above, below)))
 }
 
 // The decisions that were about single events of a bundle.
@@ -79,11 +77,9 @@ pub fn Thinning.add_between(self, numerator: Str, denominator: Str, edit draw: P
   all_above = @within_label.get(numerator) else PairDraw {}
   all_below = @within_label.get(denominator) else PairDraw {}
   var thinned = @by_denominator.get(denominator)?.get(numerator) else PairDraw {}
-  for above in Measure.all {
-    for below in Measure.all {
-      thinned.at(above, below).add_unpaired(all_above.at(above, below), all_below.at(above, below))
-    }
-  }
+  each_ratio((above, below) => {
+    thinned.at(above, below).add_unpaired(all_above.at(above, below), all_below.at(above, below))
+  })
 
   draw.merge(thinned)
 }

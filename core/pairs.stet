@@ -6,8 +6,8 @@ import ./bundle { Subtotal, is_sampled }
 import ./decisions { PairDraw, Thinning }
 import ./event { Event }
 import ./odds { Odds }
-import ./quantity { Measure, Quantity }
-import ./ratio_variance { RatioVariance }
+import ./pair_variances { Between, PairVariances, Within }
+import ./quantity { Quantity }
 import ./variance { Variance }
 
 // Following every pair of labels would cost the square of the labels in a bundle, so a label is
@@ -18,15 +18,7 @@ pub type Pairs {
   by_denominator: Map<Text, Map<Text, Between>>,
 }
 
-// Each of a label's two measures, over its other one.
-type Within { by_numerator: [RatioVariance; 2] = [RatioVariance.new(); 2] }
-
-// Each measure of a numerator's label, over each measure of a denominator's.
-type Between { by_measures: [[RatioVariance; 2]; 2] = [[RatioVariance.new(); 2]; 2] }
-
 pub Pairs is Bytes
-pub Within is Bytes
-pub Between is Bytes
 
 pub fn Pairs.new() -> Pairs { Pairs { within_label: Map(), by_denominator: Map() } }
 
@@ -59,28 +51,14 @@ fn Pairs.add_draw(edit self, events: [Event], subtotals: Map<Text, Subtotal>, od
   for label, subtotal in subtotals {
     var within = PairDraw.of_decision(subtotal, subtotal, odds.unit_variance())
     thinning.add_within(label, edit within)
-    @within_label.get_or_insert_by(label, () => Within {}).add_draw(within)
+    @within_label.get_or_insert_by(label, Within.new).add_draw(within)
 
     edit numerators = @by_denominator.get(label) else continue
     for other_label, other in subtotals {
       if other_label == label { continue }
       var between = PairDraw.of_decision(other, subtotal, odds.unit_variance())
       thinning.add_between(other_label, label, edit between)
-      numerators.get_or_insert_by(other_label, () => Between {}).add_draw(between)
-    }
-  }
-}
-
-fn Within.add_draw(edit self, draw: PairDraw) {
-  for above in Measure.all {
-    @by_numerator[Int(above)].add_draw(draw.at(above, above.other()))
-  }
-}
-
-fn Between.add_draw(edit self, draw: PairDraw) {
-  for above in Measure.all {
-    for below in Measure.all {
-      @by_measures[Int(above)][Int(below)].add_draw(draw.at(above, below))
+      numerators.get_or_insert_by(other_label, Between.new).add_draw(between)
     }
   }
 }
@@ -93,57 +71,31 @@ pub fn Pairs.as_one_draw(self, totals: Map<Text, Subtotal>, odds: Odds) -> Pairs
   var kept = Pairs.new()
   for label, total in totals {
     decision = PairDraw.of_decision(total, total, odds.unit_variance())
-    kept.within_label[label] = @within_kept_by(decision, label, odds)
+    earlier = @within(label)
+    kept.within_label[label] =
+      Within.of_kept_tally(decision, odds, (above, below) => earlier.at(above, below).spread)
   }
 
   for denominator, _ in @by_denominator {
     edit numerators = kept.by_denominator.get_or_insert(denominator, Map())
-    below = totals.get(denominator) else continue
-    for label, above in totals {
+    denominator_total = totals.get(denominator) else continue
+    for label, total in totals {
       if label == denominator { continue }
-      decision = PairDraw.of_decision(above, below, odds.unit_variance())
-      numerators[label] = @between_kept_by(decision, label, denominator, odds)
+      decision = PairDraw.of_decision(total, denominator_total, odds.unit_variance())
+      paired = @between(label, denominator)
+      all_above = @within(label)
+      all_below = @within(denominator)
+      numerators[label] = Between.of_kept_tally(decision, odds, (above, below) => {
+        var earlier = copy paired.at(above, below).spread
+        earlier.add_unpaired(
+          all_above.as_numerator(above).spread,
+          all_below.as_denominator(below).spread,
+        )
+        earlier
+      })
     }
   }
 
-  kept
-}
-
-// As in `Amount.kept_at`, what the earlier decisions add to the variance is scaled once.
-fn Pairs.within_kept_by(self, decision: PairDraw, label: Str, odds: Odds) -> Within {
-  var draw = copy decision
-  for above in Measure.all {
-    earlier = @within(label, above).spread
-    draw.at(above, above.other()).merge(earlier.times(odds.scale()))
-  }
-
-  var kept = Within {}
-  kept.add_draw(draw)
-  kept
-}
-
-fn Pairs.between_kept_by(
-  self,
-  decision: PairDraw,
-  numerator: Str,
-  denominator: Str,
-  odds: Odds,
-) -> Between {
-  paired = @between(numerator, denominator)
-  var draw = copy decision
-  for above in Measure.all {
-    for below in Measure.all {
-      var earlier = copy paired.by_measures[Int(above)][Int(below)].spread
-      earlier.add_unpaired(
-        @within(numerator, above).spread,
-        @within(denominator, below.other()).spread,
-      )
-      draw.at(above, below).merge(earlier.times(odds.scale()))
-    }
-  }
-
-  var kept = Between {}
-  kept.add_draw(draw)
   kept
 }
 
@@ -164,7 +116,7 @@ pub fn Pairs.merge<T>(
   }
 
   for label, within in other.within_label {
-    @within_label.get_or_insert_by(label, () => Within {}).merge(within)
+    @within_label.get_or_insert_by(label, Within.new).merge(within)
   }
 
   for label, _ in other_recorded {
@@ -188,23 +140,7 @@ pub fn Pairs.merge<T>(
     if recorded.has(denominator) and not @is_denominator(denominator) { continue }
 
     edit ours = @by_denominator.get_or_insert(denominator, Map())
-    for label, between in theirs {
-      ours.get_or_insert_by(label, () => Between {}).merge(between)
-    }
-  }
-}
-
-fn Within.merge(edit self, other: Within) {
-  for above in Measure.all {
-    @by_numerator[Int(above)].merge(other.by_numerator[Int(above)])
-  }
-}
-
-fn Between.merge(edit self, other: Between) {
-  for above in Measure.all {
-    for below in Measure.all {
-      @by_measures[Int(above)][Int(below)].merge(other.by_measures[Int(above)][Int(below)])
-    }
+    for label, between in theirs { ours.get_or_insert_by(label, Between.new).merge(between) }
   }
 }
 
@@ -219,23 +155,20 @@ pub fn Pairs.variance(self, numerator: Quantity, denominator: Quantity, ratio: F
 
   if numerator == denominator { return Variance { total: 0.0, squares: 0.0 } }
 
-  above = numerator.measure()
-  below = denominator.measure()
-  all_above = @within(numerator.label(), above)
-  if numerator.label() == denominator.label() { return all_above.variance(ratio) }
+  (above, below) = (numerator.measure(), denominator.measure())
+  all_above = @within(numerator.label())
+  if numerator.label() == denominator.label() { return all_above.at(above, below).variance(ratio) }
 
-  all_below = @within(denominator.label(), below.other())
+  all_below = @within(denominator.label())
   paired = @between(numerator.label(), denominator.label())
-  paired.by_measures[Int(above)][Int(below)].variance_with_unpaired(all_above, all_below, ratio)
+  paired.at(above, below)
+    .variance_with_unpaired(all_above.as_numerator(above), all_below.as_denominator(below), ratio)
 }
 
 // A label has no entry until it has been sampled.
-fn Pairs.within(self, label: Str, numerator: Measure) -> RatioVariance {
-  within = @within_label.get(label) else return RatioVariance.new()
-  within.by_numerator[Int(numerator)]
-}
+fn Pairs.within(self, label: Str) -> Within { @within_label.get(label) else Within.new() }
 
 // Two labels have no entry until they have been sampled in the same draw.
 fn Pairs.between(self, numerator: Str, denominator: Str) -> Between {
-  @by_denominator[denominator].get(numerator) else Between {}
+  @by_denominator[denominator].get(numerator) else Between.new()
 }

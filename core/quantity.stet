@@ -9,6 +9,13 @@ pub fn Measure.other(self) -> Measure {
   }
 }
 
+// Visits each measure of a numerator's label, over each measure of a denominator's.
+pub inline fn each_ratio(visit: fn(Measure, Measure)) {
+  for above in Measure.all {
+    for below in Measure.all { visit(above, below) }
+  }
+}
+
 // One of a label's totals, as the numerator or the denominator of a ratio.
 pub type Quantity = count(Text) | sum(Text)
 
