@@ -35,11 +35,15 @@ fn PairDraw.merge(edit self, other: PairDraw) {
   each_ratio((above, below) => @at(above, below).merge(other.at(above, below)))
 }
 
-// The decisions that were about single events of a bundle.
-pub type Thinning {
-  within_label: Map<Text, PairDraw> = Map(),
-  // For each denominator, the other labels that were on a thinned event with it.
-  by_denominator: Map<Text, Map<Text, PairDraw>> = Map(),
+// The decisions that were about single events of a bundle. Most bundles have none, so its methods
+// test for that first.
+pub type Thinning { by_label: Map<Str, Thinned> = Map() }
+
+// The thinned events that have one label.
+data Thinned {
+  all: PairDraw = PairDraw {},
+  // If the label is a denominator, those of them that have each other label.
+  with_label: Map<Text, PairDraw> = Map(),
 }
 
 pub fn Thinning.of(events: [Event], odds: Odds, is_denominator: fn(Str) -> Bool) -> Thinning {
@@ -49,15 +53,17 @@ pub fn Thinning.of(events: [Event], odds: Odds, is_denominator: fn(Str) -> Bool)
 
     // This weight is the first term of the variance in `Amount.kept_at`.
     kept = Subtotal.unscaled(event)
-    thinned = PairDraw.of_decision(kept, kept, odds.scale() * event.own_odds.unit_variance())
-    labels = Set.of(event.labels)
+    decision = PairDraw.of_decision(kept, kept, odds.scale() * event.own_odds.unit_variance())
+    labels = Set.of(event.labels.map(label => label[..]))
     for label in labels {
-      thinning.within_label.get_or_insert(label, PairDraw {}).merge(thinned)
+      edit thinned = thinning.by_label.get_or_insert(label, Thinned {})
+      thinned.all.merge(decision)
       if not is_denominator(label) { continue }
 
-      edit numerators = thinning.by_denominator.get_or_insert(label, Map())
       for other in labels {
-        if other != label { numerators.get_or_insert(other, PairDraw {}).merge(thinned) }
+        if other != label {
+          thinned.with_label.get_or_insert(other, PairDraw {}).merge(decision)
+        }
       }
     }
   }
@@ -67,19 +73,24 @@ pub fn Thinning.of(events: [Event], odds: Odds, is_denominator: fn(Str) -> Bool)
 
 // Adds the thinned events that have this label to the decision about their bundle.
 pub fn Thinning.add_within(self, label: Str, edit draw: PairDraw) {
-  if @within_label.get(label) is some(thinned) { draw.merge(thinned) }
+  if @by_label.is_empty() { return }
+  if @by_label.get(label) is some(thinned) { draw.merge(thinned.all) }
 }
 
 // The same, for the thinned events that have either of two labels.
 pub fn Thinning.add_between(self, numerator: Str, denominator: Str, edit draw: PairDraw) {
-  if @within_label.is_empty() { return }
+  if @by_label.is_empty() { return }
 
-  all_above = @within_label.get(numerator) else PairDraw {}
-  all_below = @within_label.get(denominator) else PairDraw {}
-  var thinned = @by_denominator.get(denominator)?.get(numerator) else PairDraw {}
+  var all_above = PairDraw {}, all_below = PairDraw {}, paired = PairDraw {}
+  if @by_label.get(numerator) is some(thinned) { all_above = thinned.all }
+  if @by_label.get(denominator) is some(thinned) {
+    all_below = thinned.all
+    if thinned.with_label.get(numerator) is some(both) { paired = both }
+  }
+
   each_ratio((above, below) => {
-    thinned.at(above, below).add_unpaired(all_above.at(above, below), all_below.at(above, below))
+    paired.at(above, below).add_unpaired(all_above.at(above, below), all_below.at(above, below))
   })
 
-  draw.merge(thinned)
+  draw.merge(paired)
 }
