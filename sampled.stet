@@ -267,7 +267,7 @@ fn Tally.take_in(edit self, other: Tally) fails TooLarge {
   }
 
   // This goes by the labels that each had recorded, so it comes before they're combined.
-  @pairs.merge(other.pairs, @by_label, other.by_label)
+  @merge_pairs(other)
   @longest_odds.merge(other.longest_odds)
   @declared_sampled.add_all(other.declared_sampled)
   if other.has_seen_sampling { @has_seen_sampling = true }
@@ -284,6 +284,29 @@ fn Tally.take_in(edit self, other: Tally) fails TooLarge {
     totals.count.merge(theirs.count)
     totals.sum.merge(theirs.sum)
   }
+}
+
+// A label stops being a denominator if either tally recorded it without declaring it, since that
+// tally can't say which labels were sampled with it.
+fn Tally.merge_pairs(edit self, other: Tally) {
+  claim every label: Text {
+    @is_denominator(label)
+      == (((old self).is_denominator(label) or other.is_denominator(label))
+        and ((old self).is_denominator(label) or not @has_recorded(label))
+        and (other.is_denominator(label) or not other.has_recorded(label)))
+  }
+
+  for label, _ in other.by_label {
+    invariant every each: Text {
+      @is_denominator(each)
+        == ((old self).is_denominator(each)
+          and (other.is_denominator(each) or not other.has_recorded(each) or _rest.has(each)))
+    }
+
+    if not other.pairs.is_denominator(label) { @pairs.forget_denominator(label) }
+  }
+
+  @pairs.merge(other.pairs, label => @by_label.has(label))
 }
 
 fn Tally.has_room_for(self, other: Tally, label: Str) -> Bool {

@@ -26,6 +26,9 @@ pub fn Pairs.declare_denominator(edit self, label: Str) {
   if not @is_denominator(label) { @by_denominator[label] = Map() }
 }
 
+// Drops all that was paired with this label as a denominator.
+pub fn Pairs.forget_denominator(edit self, label: Str) { @by_denominator.swap_remove(label) }
+
 pub fn Pairs.is_denominator(self, label: Str) -> Bool { @by_denominator.has(label) }
 
 // `subtotals` are those of `events`.
@@ -99,45 +102,27 @@ pub fn Pairs.as_one_draw(self, totals: Map<Text, Subtotal>, odds: Odds) -> Pairs
   kept
 }
 
-// A label stops being a denominator if either side recorded it without declaring it, since that
-// side can't say which labels were sampled with it. The Maps' keys are the labels that each
-// recorded.
-pub fn Pairs.merge<T>(
-  edit self,
-  other: Pairs,
-  recorded: Map<Text, T>,
-  other_recorded: Map<Text, T>,
-) {
+// Adds all of another's draws. The other's denominators become this one's too, except for those
+// that `has_recorded` says are too late to declare here.
+pub fn Pairs.merge(edit self, other: Pairs, has_recorded: fn(Str) -> Bool) {
   claim every label: Text {
     @is_denominator(label)
-      == (((old self).is_denominator(label) or other.is_denominator(label))
-        and ((old self).is_denominator(label) or not recorded.has(label))
-        and (other.is_denominator(label) or not other_recorded.has(label)))
+      == ((old self).is_denominator(label)
+        or (other.is_denominator(label) and not has_recorded(label)))
   }
 
   for label, within in other.within_label {
     @within_label.get_or_insert_by(label, Within.new).merge(within)
   }
 
-  for label, _ in other_recorded {
-    invariant every each: Text {
-      @is_denominator(each)
-        == ((old self).is_denominator(each)
-          and (other.is_denominator(each) or not other_recorded.has(each) or _rest.has(each)))
-    }
-
-    if not other.is_denominator(label) { @by_denominator.swap_remove(label) }
-  }
-
-  spec before = self
   for denominator, theirs in other.by_denominator {
     invariant every each: Text {
       @is_denominator(each)
-        == (before.is_denominator(each)
-          or (other.is_denominator(each) and not recorded.has(each) and not _rest.has(each)))
+        == ((old self).is_denominator(each)
+          or (other.is_denominator(each) and not has_recorded(each) and not _rest.has(each)))
     }
 
-    if recorded.has(denominator) and not @is_denominator(denominator) { continue }
+    if has_recorded(denominator) and not @is_denominator(denominator) { continue }
 
     edit ours = @by_denominator.get_or_insert(denominator, Map())
     for label, between in theirs { ours.get_or_insert_by(label, Between.new).merge(between) }
