@@ -7,6 +7,8 @@
 
 pub module
 
+part tally/definitions, tally/merging
+
 import bytes { Bytes }
 import ./core/answer { is_fairly_judged, judge }
 import ./core/bundle { Subtotal, is_sampled, subtotals_by_label }
@@ -204,117 +206,6 @@ pub fn Tally.merge(edit self, other: Tally, odds: Odds = Odds.certain()) fails T
   if odds.is_certain() { @take_in(other) } else { @take_in(other.as_one_draw(odds)) }
 }
 
-// What this tally stands for, if one decision kept the whole of it at these odds.
-fn Tally.as_one_draw(self, odds: Odds) -> Tally {
-  proved require not odds.is_certain()
-
-  var by_label = Map<Text, LabelTotals>(), subtotals = Map<Text, Subtotal>()
-  for label, totals in @by_label {
-    invariant every each: Text {
-      if @by_label.get(each) is some(done) and not _rest.has(each) {
-        by_label.get(each) is some(kept)
-          and identical(kept.count, done.count.as_one_draw(odds))
-          and identical(kept.sum, done.sum.as_one_draw(odds))
-      } else {
-        not by_label.has(each)
-      }
-    }
-
-    by_label[label] = LabelTotals {
-      count: totals.count.as_one_draw(odds),
-      sum: totals.sum.as_one_draw(odds),
-    }
-
-    subtotals[label] = Subtotal { count: totals.count.amount, sum: totals.sum.amount }
-  }
-
-  Tally {
-    standards: @standards,
-    by_label,
-    pairs: @pairs.as_one_draw(subtotals, odds),
-    longest_odds: @longest_odds.kept_at(odds),
-    declared_sampled: @declared_sampled,
-    has_seen_sampling: true,
-  }
-}
-
-// Merges at certain odds.
-fn Tally.take_in(edit self, other: Tally) fails TooLarge {
-  spec odds = Odds.certain()
-
-  claim succeeds == every label: Text {
-    (old self).fits_with(other, odds, label, :count)
-      and (old self).fits_with(other, odds, label, :sum)
-  }
-
-  claim if fails { identical(self, old self) }
-  claim if succeeds {
-    @has_seen_sampling == (old @has_seen_sampling or other.has_seen_sampling)
-  }
-
-  claim if succeeds {
-    every label: Text { @has_declarations_of(old self, other, odds, label) }
-  }
-
-  claim if succeeds {
-    every label: Text {
-      @has_total_of(old self, other, label, :count) and @has_total_of(old self, other, label, :sum)
-    }
-  }
-
-  for label, _ in other.by_label {
-    if not @has_room_for(other, label) { fail TooLarge { label } }
-  }
-
-  // This goes by the labels that each had recorded, so it comes before they're combined.
-  @merge_pairs(other)
-  @longest_odds.merge(other.longest_odds)
-  @declared_sampled.add_all(other.declared_sampled)
-  if other.has_seen_sampling { @has_seen_sampling = true }
-  for label, theirs in other.by_label {
-    invariant every each: Text {
-      if other.by_label.has(each) and not _rest.has(each) {
-        @has_total_of(old self, other, each, :count) and @has_total_of(old self, other, each, :sum)
-      } else {
-        identical(@by_label.get(each), (old @by_label).get(each))
-      }
-    }
-
-    edit totals = @by_label.get_or_insert_by(label, () => LabelTotals {})
-    totals.count.merge(theirs.count)
-    totals.sum.merge(theirs.sum)
-  }
-}
-
-// A label stops being a denominator if either tally recorded it without declaring it, since that
-// tally can't say which labels were sampled with it.
-fn Tally.merge_pairs(edit self, other: Tally) {
-  claim every label: Text {
-    @is_denominator(label)
-      == (((old self).is_denominator(label) or other.is_denominator(label))
-        and ((old self).is_denominator(label) or not @has_recorded(label))
-        and (other.is_denominator(label) or not other.has_recorded(label)))
-  }
-
-  for label, _ in other.by_label {
-    invariant every each: Text {
-      @is_denominator(each)
-        == ((old self).is_denominator(each)
-          and (other.is_denominator(each) or not other.has_recorded(each) or _rest.has(each)))
-    }
-
-    if not other.pairs.is_denominator(label) { @pairs.forget_denominator(label) }
-  }
-
-  @pairs.merge(other.pairs, label => @by_label.has(label))
-}
-
-fn Tally.has_room_for(self, other: Tally, label: Str) -> Bool {
-  ours = @by_label.get(label) else return true
-  theirs = other.by_label.get(label) else return true
-  ours.count.has_room_for(theirs.count) and ours.sum.has_room_for(theirs.sum)
-}
-
 // Returns bytes from which `load` makes the very same tally, in any process.
 pub fn Tally.save(self) -> List<u8> {
   claim @is_saved_as(result)
@@ -452,202 +343,4 @@ fn Tally.would_swamp(self, label: Str, size: F64, variance: Variance) -> Bool {
   minimum = standards_types.effective_minimum(@standards)
   added = weighted(odds.unit_variance(), size, size)
   variance.with_draw(added).effective_draws(at_most: minimum) < minimum
-}
-
-// The claims are written in terms of these definitions, which are never compiled.
-
-pub spec fn Tally.has_recorded(self, label: Str) -> Bool { @by_label.has(label) }
-pub spec fn Tally.is_denominator(self, label: Str) -> Bool { @pairs.is_denominator(label) }
-pub spec fn Tally.odds_declared_for(self, label: Str) -> Odds? { @longest_odds.own(label) }
-pub spec fn Tally.default_odds(self) -> Odds? { @longest_odds.for_tally }
-
-pub spec fn Tally.has_uncertain_odds(self, label: Str) -> Bool {
-  @longest_odds.of(label) is some(odds) and not odds.is_certain()
-}
-
-// How many bundles have gone into one of a label's totals.
-pub spec fn Tally.bundles_in(self, label: Str, measure: Measure) -> Int {
-  @stored(label, measure).bundles
-}
-
-// How many of those added to its error.
-pub spec fn Tally.uncertain_bundles_in(self, label: Str, measure: Measure) -> Int {
-  @stored(label, measure).uncertain_bundles
-}
-
-pub spec fn Tally.has_error(self, label: Str, measure: Measure) -> Bool {
-  @stored(label, measure).amount.has_error
-}
-
-pub spec fn Tally.has_sampled_event(self, label: Str, measure: Measure) -> Bool {
-  @stored(label, measure).amount.is_sampled
-}
-
-pub spec fn Tally.counts_as_sampled(self, quantity: Quantity) -> Bool {
-  @total(quantity).amount.is_sampled
-}
-
-pub spec fn Tally.counts_as_sampled_without_odds(self, quantity: Quantity) -> Bool {
-  @seems_sampled(quantity)
-}
-
-pub spec fn Tally.draws_in(self, quantity: Quantity) -> Int { @total(quantity).draws() }
-
-// Whether an answer has the draws and the warnings that it should, given the totals that it's from.
-pub spec fn Tally.has_judged(self, found: Answer, first: Quantity, second: Quantity) -> Bool {
-  found.even_if_unreliable().draws == min(@draws_in(first), @draws_in(second))
-    and (@seems_sampled(first)
-      or @seems_sampled(second)
-      or found.even_if_unreliable().standard_error == 0.0)
-    and is_fairly_judged(found, @counts_as_sampled(first) or @counts_as_sampled(second), @standards)
-    and if found.warnings().has(:may_have_missed_events) {
-      @has_uncertain_odds(first.label()) or @has_uncertain_odds(second.label())
-    }
-}
-
-// A total of what was recorded, if all of that was whole and certain to be kept.
-pub spec fn Tally.exact_total(self, label: Str, measure: Measure) -> i128? {
-  @stored(label, measure).amount.exact
-}
-
-// Whether one total differs from what it was in `before` by just this bundle.
-pub spec fn Tally.has_taken_in(
-  self,
-  before: Tally,
-  events: [Event],
-  odds: Odds,
-  label: Str,
-  measure: Measure,
-) -> Bool {
-  is_present = has_label(events, label)
-  stays_exact =
-    not is_present or (odds.is_certain() and is_whole_and_unthinned(events, label, measure))
-  was = before.exact_total(label, measure)
-  now = @exact_total(label, measure)
-  new_draws = @uncertain_bundles_in(label, measure) - before.uncertain_bundles_in(label, measure)
-
-  @has_recorded(label) == (before.has_recorded(label) or is_present)
-    and @bundles_in(label, measure)
-      == before.bundles_in(label, measure) + (if is_present { 1 } else { 0 })
-    and @has_sampled_event(label, measure)
-      == (before.has_sampled_event(label, measure) or samples_label(events, odds, label))
-    and Int(must_add_error(events, odds, label, measure)) <= new_draws
-    and new_draws <= Int(may_add_error(events, odds, label, measure))
-    and @has_error(label, measure) == (before.has_error(label, measure) or new_draws > 0)
-    and (now is not none) == (was is not none and stays_exact)
-    and if was is some(earlier) and now is some(later) {
-      later == earlier + whole_total(events, label, measure)
-    }
-}
-
-// Whether one total's draws would fit in an Int after a merge, and its exact total in an i128.
-pub spec fn Tally.fits_with(self, other: Tally, odds: Odds, label: Str, measure: Measure) -> Bool {
-  if not odds.is_certain() {
-    return @bundles_in(label, measure) + Int(other.has_recorded(label)) <= Int.max_value()
-  }
-
-  @bundles_in(label, measure) + other.bundles_in(label, measure) <= Int.max_value()
-    and if @exact_total(label, measure) is some(ours)
-        and other.exact_total(label, measure) is some(theirs) {
-          i128.min_value() <= ours + theirs <= i128.max_value()
-        }
-}
-
-// Whether one total is what `first` should have after taking in `second` at these odds.
-pub spec fn Tally.has_merged(
-  self,
-  first: Tally,
-  second: Tally,
-  odds: Odds,
-  label: Str,
-  measure: Measure,
-) -> Bool {
-  if odds.is_certain() or not second.has_recorded(label) {
-    @has_total_of(first, second, label, measure)
-  } else {
-    @has_one_more_draw(first, second, label, measure)
-  }
-}
-
-// Whether one total has gained all of `kept` as one sampled draw. That adds to its error unless
-// it's zero and had no error of its own, which the proofs only follow for an exact total.
-spec fn Tally.has_one_more_draw(
-  self,
-  before: Tally,
-  kept: Tally,
-  label: Str,
-  measure: Measure,
-) -> Bool {
-  theirs = kept.exact_total(label, measure)
-  must_add = kept.has_error(label, measure) or (theirs is some(whole) and whole != 0)
-  new_draws = @uncertain_bundles_in(label, measure) - before.uncertain_bundles_in(label, measure)
-
-  @has_recorded(label)
-    and @bundles_in(label, measure) == before.bundles_in(label, measure) + 1
-    and @has_sampled_event(label, measure)
-    and Int(must_add) <= new_draws <= Int(theirs != 0)
-    and @has_error(label, measure) == (before.has_error(label, measure) or new_draws > 0)
-    and @exact_total(label, measure) is none
-}
-
-// Whether one total is just those of two other tallies together.
-spec fn Tally.has_total_of(
-  self,
-  first: Tally,
-  second: Tally,
-  label: Str,
-  measure: Measure,
-) -> Bool {
-  ours = first.exact_total(label, measure)
-  theirs = second.exact_total(label, measure)
-  now = @exact_total(label, measure)
-
-  @has_recorded(label) == (first.has_recorded(label) or second.has_recorded(label))
-    and @bundles_in(label, measure)
-      == first.bundles_in(label, measure) + second.bundles_in(label, measure)
-    and @uncertain_bundles_in(label, measure)
-      == first.uncertain_bundles_in(label, measure) + second.uncertain_bundles_in(label, measure)
-    and @has_sampled_event(label, measure)
-      == (first.has_sampled_event(label, measure) or second.has_sampled_event(label, measure))
-    and @has_error(label, measure)
-      == (first.has_error(label, measure) or second.has_error(label, measure))
-    and (now is not none) == (ours is not none and theirs is not none)
-    and if ours is some(one) and theirs is some(another) and now is some(both) {
-      both == one + another
-    }
-}
-
-// Whether a label has the combined declarations of two other tallies, the second kept at these
-// odds.
-pub spec fn Tally.has_declarations_of(
-  self,
-  first: Tally,
-  second: Tally,
-  odds: Odds,
-  label: Str,
-) -> Bool {
-  @declared_sampled.has(label)
-      == (first.declared_sampled.has(label) or second.declared_sampled.has(label))
-    and @longest_odds.combines(first.longest_odds, second.longest_odds, odds, label)
-    and @is_denominator(label)
-      == ((first.is_denominator(label) or second.is_denominator(label))
-        and (first.is_denominator(label) or not first.has_recorded(label))
-        and (second.is_denominator(label) or not second.has_recorded(label)))
-}
-
-pub spec fn Tally.is_saved_as(self, saved: [u8]) -> Bool {
-  envelope.is_sound(saved) and bytes.spells(envelope.contents_of(saved), self)
-}
-
-// A copy's Maps have the same entries in the same order, which is all that code can see of them.
-pub proof fn copy_is_identical(copied: Tally, tally: Tally) {
-  require bytes.is_copy(copied, tally)
-
-  claim identical(copied, tally)
-
-  maps_go_by_entries()
-  prove identical(copied.by_label, tally.by_label)
-  prove identical(copied.declared_sampled, tally.declared_sampled)
-  prove identical(copied.longest_odds, tally.longest_odds)
-  prove identical(copied.pairs, tally.pairs)
 }
