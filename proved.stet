@@ -330,7 +330,8 @@ spec fn holds_odds(tally: Tally, calls: [Call], label: Str) -> Bool {
 
 spec fn has_right_draws(tally: Tally, calls: [Call], quantity: Quantity) -> Bool {
   tally.counts_as_sampled(quantity) == counts_as_sampled(calls, quantity.label())
-    and tally.counts_as_sampled_without_odds(quantity) == seems_sampled(calls, quantity.label())
+    and tally.counts_as_sampled_without_odds(quantity)
+      == counts_as_sampled_without_odds(calls, quantity.label())
     and tally.has_uncertain_odds(quantity.label()) == has_uncertain_odds(calls, quantity.label())
     and fewest_draws(calls, quantity) <= tally.draws_in(quantity) <= most_draws(calls, quantity)
     and tally.draws_in(quantity) <= bundles_with(calls, quantity.label())
@@ -350,9 +351,10 @@ spec fn is_judged(found: Answer, history: History, first: Quantity, second: Quan
     and (has_uncertain_odds(calls, first.label())
       or has_uncertain_odds(calls, second.label())
       or not found.warnings().has(:may_have_missed_events))
-    and if not (seems_sampled(calls, first.label()) or seems_sampled(calls, second.label())) {
-      found.even_if_unreliable().standard_error == 0.0
-    }
+    and if not (counts_as_sampled_without_odds(calls, first.label())
+        or counts_as_sampled_without_odds(calls, second.label())) {
+          found.even_if_unreliable().standard_error == 0.0
+        }
 }
 
 spec fn fewest_draws(calls: [Call], quantity: Quantity) -> Int {
@@ -425,7 +427,7 @@ spec fn counts_as_sampled(calls: [Call], label: Str) -> Bool {
 }
 
 // The same, leaving out any odds that were declared.
-spec fn seems_sampled(calls: [Call], label: Str) -> Bool {
+spec fn counts_as_sampled_without_odds(calls: [Call], label: Str) -> Bool {
   has_sampled_event(calls, label)
     or is_declared_sampled(calls, label)
     or (bundles_with(calls, label) == 0 and not is_unsampled(calls))

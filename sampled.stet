@@ -7,7 +7,7 @@
 
 pub module
 
-part tally/definitions, tally/merging
+part tally/definitions, tally/merging, tally/sampling
 
 import bytes { Bytes }
 import ./core/answer { is_fairly_judged, judge }
@@ -275,16 +275,10 @@ fn Tally.quotient(self, numerator: Quantity, denominator: Quantity) -> Answer? {
   divide(
     @total(numerator),
     @total(denominator),
-    @seems_sampled(numerator) or @seems_sampled(denominator),
-    ratio => @pairs.variance(numerator, denominator, ratio),
+    ratio => @variance_of_ratio(numerator, denominator, ratio),
     ratio => @is_ratio_fragile(numerator, denominator, ratio),
     @standards,
   )
-}
-
-fn Tally.total(self, quantity: Quantity) -> Total {
-  total = @stored(quantity.label(), quantity.measure())
-  if @may_have_lost_events(quantity.label()) { total.as_sampled() } else { total }
 }
 
 fn Tally.stored(self, label: Str, measure: Measure) -> Total {
@@ -293,26 +287,6 @@ fn Tally.stored(self, label: Str, measure: Measure) -> Total {
     :count => totals.count
     :sum => totals.sum
   }
-}
-
-// A dropped event leaves no trace, so a label can be sampled though none of its events show it.
-fn Tally.may_have_lost_events(self, label: Str) -> Bool {
-  if @declared_sampled.has(label) { return true }
-  if @longest_odds.of(label) is some(odds) { return not odds.is_certain() }
-  @may_have_lost_all(label)
-}
-
-fn Tally.may_have_lost_all(self, label: Str) -> Bool {
-  @has_seen_sampling and not @by_label.has(label)
-}
-
-// Whether a total would count as sampled if no odds had been declared. A ratio's error goes by
-// this, so that declaring odds can't change it even if it has overflowed.
-fn Tally.seems_sampled(self, quantity: Quantity) -> Bool {
-  label = quantity.label()
-  @stored(label, quantity.measure()).amount.is_sampled
-    or @declared_sampled.has(label)
-    or @may_have_lost_all(label)
 }
 
 // Whether one more event at the label's longest odds would leave its count with too few effective

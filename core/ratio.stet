@@ -9,14 +9,12 @@ import ./variance { Variance }
 const rounding_share = 1e-12
 
 // Returns none if the denominator is zero.
-// - `seems_sampled` says whether either total would count as sampled with no odds declared.
-// - `variance_at(r)` is that of numerator - r × denominator.
+// - `variance_at(r)` is that of numerator - r × denominator, or none if the ratio has no error.
 // - `is_fragile_at(r)` says whether, at a ratio of r, a missed event would leave too few draws.
 pub fn divide(
   numerator: Total,
   denominator: Total,
-  seems_sampled: Bool,
-  variance_at: fn(F64) -> Variance,
+  variance_at: fn(F64) -> Variance?,
   is_fragile_at: fn(F64) -> Bool,
   standards: Standards,
 ) -> Answer? {
@@ -39,7 +37,11 @@ pub fn divide(
     identical(estimate.value, quotient(numerator.amount.scaled(), divisor))
       and identical(
         estimate.standard_error,
-        if seems_sampled { variance_at(estimate.value).total.sqrt() / divisor.abs() } else { 0.0 },
+        if variance_at(estimate.value) is some(found) {
+          found.total.sqrt() / divisor.abs()
+        } else {
+          0.0
+        },
       )
   }
 
@@ -56,7 +58,11 @@ pub fn divide(
 
   is_sampled = numerator.amount.is_sampled or denominator.amount.is_sampled
   variance = variance_at(value)
-  standard_error = if seems_sampled { variance.total.sqrt() / below.value.abs() } else { 0.0 }
+  standard_error = if variance is some(found) {
+    found.total.sqrt() / below.value.abs()
+  } else {
+    0.0
+  }
 
   // A ratio is no more reliable than either of its totals.
   var doubts = numerator.doubts(standards)
@@ -70,8 +76,8 @@ pub fn divide(
   if is_sampled {
     if standard_error <= rounding_share * value.abs() {
       doubts.push(:no_spread)
-    } else {
-      effective_draws = variance.effective_draws(at_most: effective_draws)
+    } else if variance is some(found) {
+      effective_draws = found.effective_draws(at_most: effective_draws)
     }
   }
 

@@ -35,7 +35,7 @@ pub spec fn Tally.counts_as_sampled(self, quantity: Quantity) -> Bool {
 }
 
 pub spec fn Tally.counts_as_sampled_without_odds(self, quantity: Quantity) -> Bool {
-  @seems_sampled(quantity)
+  @is_sampled_without_odds(quantity)
 }
 
 pub spec fn Tally.draws_in(self, quantity: Quantity) -> Int { @total(quantity).draws() }
@@ -43,8 +43,8 @@ pub spec fn Tally.draws_in(self, quantity: Quantity) -> Int { @total(quantity).d
 // Whether an answer has the draws and the warnings that it should, given the totals that it's from.
 pub spec fn Tally.has_judged(self, found: Answer, first: Quantity, second: Quantity) -> Bool {
   found.even_if_unreliable().draws == min(@draws_in(first), @draws_in(second))
-    and (@seems_sampled(first)
-      or @seems_sampled(second)
+    and (@is_sampled_without_odds(first)
+      or @is_sampled_without_odds(second)
       or found.even_if_unreliable().standard_error == 0.0)
     and is_fairly_judged(found, @counts_as_sampled(first) or @counts_as_sampled(second), @standards)
     and if found.warnings().has(:may_have_missed_events) {
