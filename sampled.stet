@@ -7,7 +7,7 @@
 
 pub module
 
-part tally/definitions, tally/merging, tally/sampling
+part tally/definitions, tally/merging, tally/missed_events, tally/sampling
 
 import bytes { Bytes }
 import ./core/answer { is_fairly_judged, judge }
@@ -243,7 +243,7 @@ pub fn Tally.count(self, label: Str) -> Answer {
   judge(
     Estimate { ..estimate, low },
     total.doubts(@standards),
-    @is_count_fragile(label),
+    @count_may_have_missed_events(label),
     @standards,
   )
 }
@@ -253,7 +253,12 @@ pub fn Tally.sum(self, label: Str) -> Answer {
   claim @has_judged(result, :sum(label), :sum(label))
 
   total = @total(:sum(label))
-  judge(total.estimate(@standards), total.doubts(@standards), @is_count_fragile(label), @standards)
+  judge(
+    total.estimate(@standards),
+    total.doubts(@standards),
+    @count_may_have_missed_events(label),
+    @standards,
+  )
 }
 
 // Estimates the mean value of the events that had this label. Returns none if none were recorded.
@@ -276,7 +281,7 @@ fn Tally.quotient(self, numerator: Quantity, denominator: Quantity) -> Answer? {
     @total(numerator),
     @total(denominator),
     ratio => @variance_of_ratio(numerator, denominator, ratio),
-    ratio => @is_ratio_fragile(numerator, denominator, ratio),
+    ratio => @ratio_may_have_missed_events(numerator, denominator, ratio),
     @standards,
   )
 }
@@ -287,34 +292,4 @@ fn Tally.stored(self, label: Str, measure: Measure) -> Total {
     :count => totals.count
     :sum => totals.sum
   }
-}
-
-// Whether one more event at the label's longest odds would leave its count with too few effective
-// draws.
-fn Tally.is_count_fragile(self, label: Str) -> Bool {
-  @would_swamp(label, 1.0, @stored(label, :count).variance())
-}
-
-// The same for either of a ratio's labels, or for its own error if it's of two labels' counts.
-fn Tally.is_ratio_fragile(self, numerator: Quantity, denominator: Quantity, ratio: F64) -> Bool {
-  if @is_count_fragile(numerator.label()) or @is_count_fragile(denominator.label()) { return true }
-
-  :count(above) = numerator else return false
-  :count(below) = denominator else return false
-  if above == below { return false }
-
-  // An event with only one of the labels moves numerator - ratio × denominator by 1 or by -ratio.
-  variance = @pairs.variance(numerator, denominator, ratio)
-  @would_swamp(above, 1.0, variance) or @would_swamp(below, -ratio, variance)
-}
-
-// Whether a draw of this size, at the label's longest odds, would leave `variance` with too few
-// effective draws. There's no such draw unless those odds are declared and aren't certain.
-fn Tally.would_swamp(self, label: Str, size: F64, variance: Variance) -> Bool {
-  odds = @longest_odds.of(label) else return false
-  if odds.is_certain() { return false }
-
-  minimum = standards_types.effective_minimum(@standards)
-  added = weighted(odds.unit_variance(), size, size)
-  variance.with_draw(added).effective_draws(at_most: minimum) < minimum
 }

@@ -10,12 +10,12 @@ const rounding_share = 1e-12
 
 // Returns none if the denominator is zero.
 // - `variance_at(r)` is that of numerator - r × denominator, or none if the ratio has no error.
-// - `is_fragile_at(r)` says whether, at a ratio of r, a missed event would leave too few draws.
+// - `may_have_missed_events_at(r)` says whether a ratio of r should have that warning.
 pub fn divide(
   numerator: Total,
   denominator: Total,
   variance_at: fn(F64) -> Variance?,
-  is_fragile_at: fn(F64) -> Bool,
+  may_have_missed_events_at: fn(F64) -> Bool,
   standards: Standards,
 ) -> Answer? {
   claim (result is none) == (denominator.amount.scaled() == 0.0)
@@ -46,7 +46,7 @@ pub fn divide(
   }
 
   claim if result is some(answer) and answer.warnings().has(:may_have_missed_events) {
-    is_fragile_at(answer.even_if_unreliable().value)
+    may_have_missed_events_at(answer.even_if_unreliable().value)
   }
 
   above = numerator.estimate(standards)
@@ -84,7 +84,7 @@ pub fn divide(
   judge(
     estimate_around(value, standard_error, draws, effective_draws, standards),
     doubts,
-    may_have_missed_events: is_sampled and is_fragile_at(value),
+    may_have_missed_events: is_sampled and may_have_missed_events_at(value),
     standards,
   )
 }
