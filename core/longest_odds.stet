@@ -5,18 +5,27 @@ import bytes { Bytes }
 import ./odds { Odds, lengthened, longer }
 import ./raises { Raises }
 
-// A merge can raise the own odds of every label, and visiting them all would make small merges
-// slow. So raises wait, and `own` applies those that came after a label's odds were last set.
+// A label has odds of its own, or else goes by the default.
+//
+// A *raise* makes every label's own odds at least as long as some others. Merging in a tally with
+// default odds makes one, since that tally may have sampled any of these labels at its default.
+// Visiting every label each time would make small merges slow, so raises wait. A label's own odds
+// are the longest of those that it was last set to and the raises that came after.
 pub type LongestOdds {
-  by_label: Map<Text, Odds> = Map(),
-  pub readonly for_tally: Odds? = none,
+  pub readonly default_odds: Odds? = none,
+  // This leaves out the raises that are waiting, so read a label's odds through `own`.
+  as_last_set: Map<Text, Odds> = Map(),
   raises: Raises = Raises.new(),
-  // How many of them had come when each label's odds were set. It's left out if none had.
+  // How many raises had come when each label's odds were last set. It's left out if none had.
   raises_seen: Map<Text, Size> = Map(),
 }
   claim every _, seen in @raises_seen { seen <= @raises.count() }
 
-pub LongestOdds is Bytes
+// Saved tallies have these fields under their earlier names.
+pub LongestOdds is Bytes {
+  default_odds as "for_tally"
+  as_last_set as "by_label"
+}
 
 pub fn LongestOdds.new() -> LongestOdds { LongestOdds {} }
 
@@ -25,19 +34,17 @@ pub fn LongestOdds.declare(edit self, label: Str, odds: Odds) {
 }
 
 pub fn LongestOdds.declare_default(edit self, odds: Odds) {
-  @for_tally = longer(@for_tally else odds, odds)
+  @default_odds = longer(@default_odds else odds, odds)
 }
 
 // The same declarations, for a tally that has been through one more stage of sampling.
 pub fn LongestOdds.kept_at(self, odds: Odds) -> LongestOdds {
-  claim identical(result.for_tally, lengthened_given(@for_tally, odds))
+  claim identical(result.default_odds, lengthened_given(@default_odds, odds))
   claim every label: Text {
     identical(result.own(label), lengthened_given(@own(label), odds))
   }
 
-  var by_label = @all_own()
-  for _, edit declared in by_label { declared = lengthened(declared, odds) }
-  LongestOdds { by_label, for_tally: @for_tally.map(declared => lengthened(declared, odds)) }
+  @rebuilt(@default_odds.map(declared => lengthened(declared, odds)), own => lengthened(own, odds))
 }
 
 // A label with its own odds in either gets the longer of those that apply to it in each, so that
@@ -59,14 +66,14 @@ pub fn LongestOdds.merge(edit self, other: LongestOdds) {
     odds = longer(@of(label) else odds, odds)
   }
 
-  if other.for_tally is some(default_odds) {
-    @raise_all(default_odds)
-    @declare_default(default_odds)
+  if other.default_odds is some(their_default) {
+    @raise_all(their_default)
+    @declare_default(their_default)
   }
 
   spec before = self
   for label, odds in combined {
-    invariant identical(@for_tally, before.for_tally)
+    invariant identical(@default_odds, before.default_odds)
     invariant every each: Text {
       identical(
         @own(each),
@@ -83,46 +90,58 @@ pub fn LongestOdds.merge(edit self, other: LongestOdds) {
 }
 
 fn LongestOdds.set(edit self, label: Str, odds: Odds) {
-  claim identical(@for_tally, old @for_tally)
+  claim identical(@default_odds, old @default_odds)
   claim every each: Text {
     identical(@own(each), if each == label { odds } else { (old self).own(each) })
   }
 
-  @by_label[label] = odds
+  @as_last_set[label] = odds
   if @raises.count() > 0 { @raises_seen[label] = @raises.count() }
 }
 
-// Makes every label's own odds at least this long. It visits the labels only when as many raises
-// are waiting, which limits both the average time of a raise and the room that they take.
+// Makes every label's own odds at least this long. The raise waits, unless as many are waiting as
+// there are labels. That limits both the average time of a raise and the room that they take.
 fn LongestOdds.raise_all(edit self, odds: Odds) {
-  claim identical(@for_tally, old @for_tally)
+  claim identical(@default_odds, old @default_odds)
   claim every label: Text {
     identical(@own(label), (old self).own(label).map(before => longer(before, odds)))
   }
 
-  if @raises.count() < @by_label.size {
+  if @raises.count() < @as_last_set.size {
     @raises.add(odds)
   } else {
-    var by_label = @all_own()
-    for _, edit declared in by_label { declared = longer(declared, odds) }
-    self = LongestOdds { by_label, for_tally: @for_tally }
+    self = @rebuilt(@default_odds, own => longer(own, odds))
   }
 }
 
+// A table with this default and no raises waiting, in which each label's own odds have been
+// changed.
+fn LongestOdds.rebuilt(self, default_odds: Odds?, change: fn(Odds) -> Odds) -> LongestOdds {
+  claim identical(result.default_odds, default_odds)
+  claim every label: Text {
+    identical(result.own(label), @own(label).map(own => change(own)))
+  }
+
+  var as_last_set = @all_own()
+  for _, edit own in as_last_set { own = change(own) }
+  LongestOdds { default_odds, as_last_set }
+}
+
 // Returns none if nothing that was declared applies to this label.
-pub fn LongestOdds.of(self, label: Str) -> Odds? { @own(label) else @for_tally }
+pub fn LongestOdds.of(self, label: Str) -> Odds? { @own(label) else @default_odds }
 
 // Returns none if this label has no odds of its own.
-pub fn LongestOdds.own(self, label: Str) -> Odds? { @raised(label, try @by_label.get(label)) }
+pub fn LongestOdds.own(self, label: Str) -> Odds? { @raised(label, try @as_last_set.get(label)) }
 
 fn LongestOdds.all_own(self) -> Map<Text, Odds> {
   claim every label: Text { identical(result.get(label), @own(label)) }
 
-  var by_label = @by_label
-  for label, edit odds in by_label { odds = @raised(label, odds) }
-  by_label
+  var all = copy @as_last_set
+  for label, edit odds in all { odds = @raised(label, odds) }
+  all
 }
 
+// Applies the raises that came after the label was set to these odds.
 fn LongestOdds.raised(self, label: Str, as_set: Odds) -> Odds {
   longer(as_set, @raises.longest_after(@raises_seen.get(label) else 0) else as_set)
 }
@@ -136,7 +155,10 @@ pub spec fn LongestOdds.combines(
   odds: Odds,
   label: Str,
 ) -> Bool {
-  identical(@for_tally, longer_given(first.for_tally, lengthened_given(second.for_tally, odds)))
+  identical(
+    @default_odds,
+    longer_given(first.default_odds, lengthened_given(second.default_odds, odds)),
+  )
     and if first.own(label) is not none or second.own(label) is not none {
       identical(
         @own(label),

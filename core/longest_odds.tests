@@ -1,4 +1,4 @@
-test "the tally's odds apply only to labels that have none of their own" {
+test "the default odds apply only to labels that have none of their own" {
   var longest = LongestOdds.new()
   longest.declare("failed", Odds.certain())
   expect longest.of("pay") is none
@@ -49,7 +49,7 @@ test "a merge gives a label the longer of the odds that apply to it in each, eit
     one_way.merge(second)
     other_way.merge(first)
     for found in [one_way, other_way] {
-      expect found.all_own() == expected.by_label and found.for_tally == expected.for_tally
+      expect found.all_own() == expected.as_last_set and found.default_odds == expected.default_odds
     }
   }
 }

@@ -1,4 +1,6 @@
-// A series of odds, numbered from 1, that can quickly say which were the longest after any point.
+// The raises that are waiting in a LongestOdds. Each says that the labels' own odds are now at
+// least this long. They're numbered from 1, and it can quickly say which was the longest after any
+// point.
 
 import bytes { Bytes }
 import ./odds { Odds, longer }

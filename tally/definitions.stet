@@ -6,7 +6,7 @@ part of sampled
 pub spec fn Tally.has_recorded(self, label: Str) -> Bool { @by_label.has(label) }
 pub spec fn Tally.is_denominator(self, label: Str) -> Bool { @pairs.is_denominator(label) }
 pub spec fn Tally.odds_declared_for(self, label: Str) -> Odds? { @longest_odds.own(label) }
-pub spec fn Tally.default_odds(self) -> Odds? { @longest_odds.for_tally }
+pub spec fn Tally.default_odds(self) -> Odds? { @longest_odds.default_odds }
 
 pub spec fn Tally.has_uncertain_odds(self, label: Str) -> Bool {
   @longest_odds.of(label) is some(odds) and not odds.is_certain()
