@@ -26,7 +26,7 @@ pub fn total_after(history: History, quantity: Quantity) -> Answer {
   spec label = quantity.label()
   spec measure = quantity.measure()
   spec calls = history.calls
-  spec draws = bundles_with(calls, label)
+  spec draws = all_draws_with(calls, label)
 
   // If nothing of a label's was sampled away, its whole-number totals are exact and have no error.
   claim if is_all_certain_and_whole(calls, label, measure)
@@ -278,7 +278,7 @@ spec fn has_followed(
   label: Str,
   measure: Measure,
 ) -> Bool {
-  after.has_taken_in(before, call.events(), call.odds(), label, measure)
+  after.has_added_bundle(before, call.events(), call.odds(), label, measure)
     and after.has_seen_sampling == (before.has_seen_sampling or not call.is_unsampled())
     and after.declared_sampled.has(label)
       == (before.declared_sampled.has(label) or call.declares_sampled(label))
@@ -303,16 +303,16 @@ spec fn is_uncertain(declared: Odds?) -> Bool { declared is some(odds) and not o
 
 spec fn holds(tally: Tally, calls: [Call], label: Str, measure: Measure) -> Bool {
   exact = tally.exact_total(label, measure)
-  tally.bundles_in(label, measure) == bundles_with(calls, label)
+  tally.all_draws_in(label, measure) == all_draws_with(calls, label)
     and tally.has_sampled_event(label, measure) == has_sampled_event(calls, label)
-    and 0 <= fewest_uncertain(calls, label, measure) <= tally.uncertain_bundles_in(label, measure)
-    and tally.uncertain_bundles_in(label, measure) <= most_uncertain(calls, label, measure)
-    and tally.has_recorded(label) == (bundles_with(calls, label) > 0)
+    and 0 <= fewest_uncertain(calls, label, measure) <= tally.uncertain_draws_in(label, measure)
+    and tally.uncertain_draws_in(label, measure) <= most_uncertain(calls, label, measure)
+    and tally.has_recorded(label) == (all_draws_with(calls, label) > 0)
     and tally.has_recorded(label) == is_recorded(calls, label)
-    and tally.has_error(label, measure) == (tally.uncertain_bundles_in(label, measure) > 0)
+    and tally.has_error(label, measure) == (tally.uncertain_draws_in(label, measure) > 0)
     and (measure == :sum
       or tally.has_error(label, measure)
-      or (exact is some(count) and count >= bundles_with(calls, label)))
+      or (exact is some(count) and count >= all_draws_with(calls, label)))
     and tally.is_denominator(label) == is_declared_in_time(calls, label)
     and tally.has_seen_sampling == not is_unsampled(calls)
     and tally.declared_sampled.has(label) == is_declared_sampled(calls, label)
@@ -334,7 +334,7 @@ spec fn has_right_draws(tally: Tally, calls: [Call], quantity: Quantity) -> Bool
       == counts_as_sampled_without_odds(calls, quantity.label())
     and tally.has_uncertain_odds(quantity.label()) == has_uncertain_odds(calls, quantity.label())
     and fewest_draws(calls, quantity) <= tally.draws_in(quantity) <= most_draws(calls, quantity)
-    and tally.draws_in(quantity) <= bundles_with(calls, quantity.label())
+    and tally.draws_in(quantity) <= all_draws_with(calls, quantity.label())
 }
 
 // An answer has the draws of whichever of its totals has fewer, and is judged by them. No bundle
@@ -346,7 +346,7 @@ spec fn is_judged(found: Answer, history: History, first: Quantity, second: Quan
 
   draws >= min(fewest_draws(calls, first), fewest_draws(calls, second))
     and draws <= min(most_draws(calls, first), most_draws(calls, second))
-    and draws <= min(bundles_with(calls, first.label()), bundles_with(calls, second.label()))
+    and draws <= min(all_draws_with(calls, first.label()), all_draws_with(calls, second.label()))
     and is_fairly_judged(found, is_sampled, history.standards)
     and (has_uncertain_odds(calls, first.label())
       or has_uncertain_odds(calls, second.label())
@@ -359,13 +359,13 @@ spec fn is_judged(found: Answer, history: History, first: Quantity, second: Quan
 
 spec fn fewest_draws(calls: [Call], quantity: Quantity) -> Int {
   label = quantity.label()
-  if not counts_as_sampled(calls, label) { return bundles_with(calls, label) }
+  if not counts_as_sampled(calls, label) { return all_draws_with(calls, label) }
   fewest_uncertain(calls, label, quantity.measure())
 }
 
 spec fn most_draws(calls: [Call], quantity: Quantity) -> Int {
   label = quantity.label()
-  if not counts_as_sampled(calls, label) { return bundles_with(calls, label) }
+  if not counts_as_sampled(calls, label) { return all_draws_with(calls, label) }
   most_uncertain(calls, label, quantity.measure())
 }
 
@@ -423,14 +423,16 @@ spec fn counts_as_sampled(calls: [Call], label: Str) -> Bool {
   has_sampled_event(calls, label)
     or is_declared_sampled(calls, label)
     or has_uncertain_odds(calls, label)
-    or (bundles_with(calls, label) == 0 and not is_unsampled(calls) and not has_odds(calls, label))
+    or (all_draws_with(calls, label) == 0
+      and not is_unsampled(calls)
+      and not has_odds(calls, label))
 }
 
 // The same, leaving out any odds that were declared.
 spec fn counts_as_sampled_without_odds(calls: [Call], label: Str) -> Bool {
   has_sampled_event(calls, label)
     or is_declared_sampled(calls, label)
-    or (bundles_with(calls, label) == 0 and not is_unsampled(calls))
+    or (all_draws_with(calls, label) == 0 and not is_unsampled(calls))
 }
 
 // The calls that were made on a tally, and on all of those that it took in.
@@ -529,22 +531,23 @@ spec fn is_declared_in_time(calls: [Call], label: Str) -> Bool {
   if last is :merge(other, _) {
     (ours, theirs) = (is_declared_in_time(earlier, label), is_declared_in_time(other.calls, label))
     return (ours or theirs)
-      and (ours or bundles_with(earlier, label) == 0)
-      and (theirs or bundles_with(other.calls, label) == 0)
+      and (ours or all_draws_with(earlier, label) == 0)
+      and (theirs or all_draws_with(other.calls, label) == 0)
   }
 
   is_declared_in_time(earlier, label)
-    or (last.declares_denominator(label) and bundles_with(earlier, label) == 0)
+    or (last.declares_denominator(label) and all_draws_with(earlier, label) == 0)
 }
 
 spec fn is_declared_sampled(calls: [Call], label: Str) -> Bool {
   all_calls(calls).any(call => call.declares_sampled(label))
 }
 
-// A tally that was kept at uncertain odds is one bundle.
-spec fn bundles_with(calls: [Call], label: Str) -> Int {
+// Each bundle with the label is one draw, and so is each tally with it that was kept at uncertain
+// odds.
+spec fn all_draws_with(calls: [Call], label: Str) -> Int {
   calls.sum(call => match call {
-    :merge(other, odds) if odds.is_certain() => bundles_with(other.calls, label)
+    :merge(other, odds) if odds.is_certain() => all_draws_with(other.calls, label)
     :merge(other, _) => Int(is_recorded(other.calls, label))
     else => Int(has_label(call.events(), label))
   })

@@ -126,8 +126,8 @@ pub fn Tally.add(edit self, take event: Event, odds: Odds) fails NotFinite {
 
   claim if succeeds {
     every label: Text {
-      @has_taken_in(old self, [old event], odds, label, :count)
-        and @has_taken_in(old self, [old event], odds, label, :sum)
+      @has_added_bundle(old self, [old event], odds, label, :count)
+        and @has_added_bundle(old self, [old event], odds, label, :sum)
     }
   }
 
@@ -146,8 +146,8 @@ pub fn Tally.add_bundle(edit self, events: [Event], odds: Odds) fails NotFinite 
 
   claim if succeeds {
     every label: Text {
-      @has_taken_in(old self, events, odds, label, :count)
-        and @has_taken_in(old self, events, odds, label, :sum)
+      @has_added_bundle(old self, events, odds, label, :count)
+        and @has_added_bundle(old self, events, odds, label, :sum)
     }
   }
 
@@ -161,8 +161,8 @@ pub fn Tally.add_bundle(edit self, events: [Event], odds: Odds) fails NotFinite 
   for label, subtotal in subtotals {
     invariant every other: Text {
       if subtotals.has(other) and not _rest.has(other) {
-        @has_taken_in(old self, events, odds, other, :count)
-          and @has_taken_in(old self, events, odds, other, :sum)
+        @has_added_bundle(old self, events, odds, other, :count)
+          and @has_added_bundle(old self, events, odds, other, :sum)
       } else {
         identical(@by_label.get(other), (old @by_label).get(other))
       }

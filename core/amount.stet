@@ -2,7 +2,7 @@
 //
 // Two operations cover every design. `kept_at` takes an amount back through one decision to keep
 // it, and `plus` joins amounts that were decided on separately. So a bundle is the sum of its
-// events, kept at the bundle's odds, and a label's total is the sum of its bundles.
+// events, kept at the bundle's odds, and a label's total is the sum of its draws.
 
 import bytes { Bytes }
 import ./event { Value }

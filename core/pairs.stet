@@ -66,8 +66,8 @@ fn Pairs.add_draw(edit self, events: [Event], subtotals: Map<Text, Subtotal>, od
   }
 }
 
-// The same pairs as a single draw, for when one decision kept all of their bundles. It pairs every
-// label with every denominator, even if no bundle had both. `totals` are those of all the bundles.
+// The same pairs as a single draw, for when one decision kept all of their draws. It pairs every
+// label with every denominator, even if no draw had both. `totals` are those of all the draws.
 pub fn Pairs.as_one_draw(self, totals: Map<Text, Subtotal>, odds: Odds) -> Pairs {
   claim every label: Text { result.is_denominator(label) == @is_denominator(label) }
 

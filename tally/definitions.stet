@@ -12,14 +12,14 @@ pub spec fn Tally.has_uncertain_odds(self, label: Str) -> Bool {
   @longest_odds.of(label) is some(odds) and not odds.is_certain()
 }
 
-// How many bundles have gone into one of a label's totals.
-pub spec fn Tally.bundles_in(self, label: Str, measure: Measure) -> Int {
-  @stored(label, measure).bundles
+// How many draws have gone into one of a label's totals.
+pub spec fn Tally.all_draws_in(self, label: Str, measure: Measure) -> Int {
+  @stored(label, measure).all_draws
 }
 
 // How many of those added to its error.
-pub spec fn Tally.uncertain_bundles_in(self, label: Str, measure: Measure) -> Int {
-  @stored(label, measure).uncertain_bundles
+pub spec fn Tally.uncertain_draws_in(self, label: Str, measure: Measure) -> Int {
+  @stored(label, measure).uncertain_draws
 }
 
 pub spec fn Tally.has_error(self, label: Str, measure: Measure) -> Bool {
@@ -58,7 +58,7 @@ pub spec fn Tally.exact_total(self, label: Str, measure: Measure) -> i128? {
 }
 
 // Whether one total differs from what it was in `before` by just this bundle.
-pub spec fn Tally.has_taken_in(
+pub spec fn Tally.has_added_bundle(
   self,
   before: Tally,
   events: [Event],
@@ -71,11 +71,11 @@ pub spec fn Tally.has_taken_in(
     not is_present or (odds.is_certain() and is_whole_and_unthinned(events, label, measure))
   was = before.exact_total(label, measure)
   now = @exact_total(label, measure)
-  new_draws = @uncertain_bundles_in(label, measure) - before.uncertain_bundles_in(label, measure)
+  new_draws = @uncertain_draws_in(label, measure) - before.uncertain_draws_in(label, measure)
 
   @has_recorded(label) == (before.has_recorded(label) or is_present)
-    and @bundles_in(label, measure)
-      == before.bundles_in(label, measure) + (if is_present { 1 } else { 0 })
+    and @all_draws_in(label, measure)
+      == before.all_draws_in(label, measure) + (if is_present { 1 } else { 0 })
     and @has_sampled_event(label, measure)
       == (before.has_sampled_event(label, measure) or samples_label(events, odds, label))
     and Int(must_add_error(events, odds, label, measure)) <= new_draws
@@ -90,10 +90,10 @@ pub spec fn Tally.has_taken_in(
 // Whether one total's draws would fit in an Int after a merge, and its exact total in an i128.
 pub spec fn Tally.fits_with(self, other: Tally, odds: Odds, label: Str, measure: Measure) -> Bool {
   if not odds.is_certain() {
-    return @bundles_in(label, measure) + Int(other.has_recorded(label)) <= Int.max_value()
+    return @all_draws_in(label, measure) + Int(other.has_recorded(label)) <= Int.max_value()
   }
 
-  @bundles_in(label, measure) + other.bundles_in(label, measure) <= Int.max_value()
+  @all_draws_in(label, measure) + other.all_draws_in(label, measure) <= Int.max_value()
     and if @exact_total(label, measure) is some(ours)
         and other.exact_total(label, measure) is some(theirs) {
           i128.min_value() <= ours + theirs <= i128.max_value()
@@ -127,10 +127,10 @@ spec fn Tally.has_one_more_draw(
 ) -> Bool {
   theirs = kept.exact_total(label, measure)
   must_add = kept.has_error(label, measure) or (theirs is some(whole) and whole != 0)
-  new_draws = @uncertain_bundles_in(label, measure) - before.uncertain_bundles_in(label, measure)
+  new_draws = @uncertain_draws_in(label, measure) - before.uncertain_draws_in(label, measure)
 
   @has_recorded(label)
-    and @bundles_in(label, measure) == before.bundles_in(label, measure) + 1
+    and @all_draws_in(label, measure) == before.all_draws_in(label, measure) + 1
     and @has_sampled_event(label, measure)
     and Int(must_add) <= new_draws <= Int(theirs != 0)
     and @has_error(label, measure) == (before.has_error(label, measure) or new_draws > 0)
@@ -150,10 +150,10 @@ spec fn Tally.has_total_of(
   now = @exact_total(label, measure)
 
   @has_recorded(label) == (first.has_recorded(label) or second.has_recorded(label))
-    and @bundles_in(label, measure)
-      == first.bundles_in(label, measure) + second.bundles_in(label, measure)
-    and @uncertain_bundles_in(label, measure)
-      == first.uncertain_bundles_in(label, measure) + second.uncertain_bundles_in(label, measure)
+    and @all_draws_in(label, measure)
+      == first.all_draws_in(label, measure) + second.all_draws_in(label, measure)
+    and @uncertain_draws_in(label, measure)
+      == first.uncertain_draws_in(label, measure) + second.uncertain_draws_in(label, measure)
     and @has_sampled_event(label, measure)
       == (first.has_sampled_event(label, measure) or second.has_sampled_event(label, measure))
     and @has_error(label, measure)
@@ -197,4 +197,25 @@ pub proof fn copy_is_identical(copied: Tally, tally: Tally) {
   prove identical(copied.declared_sampled, tally.declared_sampled)
   prove identical(copied.longest_odds, tally.longest_odds)
   prove identical(copied.pairs, tally.pairs)
+}
+
+// These are earlier names for three of the terms above. Other programs' claims may use them.
+
+pub spec fn Tally.bundles_in(self, label: Str, measure: Measure) -> Int {
+  @all_draws_in(label, measure)
+}
+
+pub spec fn Tally.uncertain_bundles_in(self, label: Str, measure: Measure) -> Int {
+  @uncertain_draws_in(label, measure)
+}
+
+pub spec fn Tally.has_taken_in(
+  self,
+  before: Tally,
+  events: [Event],
+  odds: Odds,
+  label: Str,
+  measure: Measure,
+) -> Bool {
+  @has_added_bundle(before, events, odds, label, measure)
 }
