@@ -24,7 +24,7 @@ import ./core/quantity as quantity_types
 import ./core/ratio { divide }
 import ./core/standards as standards_types
 import ./core/total { Total }
-import ./core/variance { Variance, weighted }
+import ./core/variance { Variance, variance_term }
 
 pub type Measure = quantity_types.Measure
 

@@ -8,7 +8,7 @@ import bytes { Bytes }
 import ./event { Value }
 import ./fine_sum { FineSum }
 import ./odds { Odds }
-import ./variance { weighted }
+import ./variance { variance_term }
 
 pub type Amount {
   // The total of the values as they were recorded, and the total once they're scaled up.
@@ -61,7 +61,7 @@ pub fn Amount.kept_at(self, odds: Odds) -> Amount {
   Amount {
     unscaled: @unscaled,
     scaled_up: FineSum.of(odds.scale() * total),
-    variance: odds.scale() * @variance + weighted(odds.unit_variance(), total, total),
+    variance: odds.scale() * @variance + variance_term(odds.unit_variance(), total, total),
     exact: none,
     is_sampled: true,
     has_error: @has_error or not @is_zero(),

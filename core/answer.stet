@@ -61,7 +61,6 @@ pub fn judge(
   proved require estimate.effective_draws <= estimate.draws
 
   claim identical(result.even_if_unreliable(), estimate)
-  claim if estimate.draws < standards.min_draws { result.warnings().has(:too_few_draws) }
   claim result.warnings().has(:too_few_draws)
     == (not has_enough_draws(estimate, standards) or doubts.has(:too_few_draws))
   claim result.warnings().has(:may_have_missed_events)

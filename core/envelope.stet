@@ -9,7 +9,7 @@ import crc { crc32 }
 const signature = "tally"
 const version: u16 = 2
 
-// Its contents only lack fields that have defaults, so they're read in the same way.
+// A tally of version 1 only lacks fields that have defaults, so it's read as one of version 2 is.
 const oldest_version: u16 = 1
 
 const version_at = 5

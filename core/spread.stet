@@ -7,7 +7,7 @@
 
 import bytes { Bytes }
 import ./fine_sum { FineSum }
-import ./variance { weighted }
+import ./variance { variance_term }
 
 pub type Spread {
   // The weighted sums of x × x, x × y and y × y. Any rounding that built up in these would tilt the
@@ -24,12 +24,12 @@ pub Spread is Bytes
 pub fn Spread.new() -> Spread { Spread {} }
 
 pub fn Spread.of_draw(numerator: F64, denominator: F64, weight: F64) -> Spread {
-  xx = FineSum.of(weighted(weight, denominator, denominator))
-  yy = FineSum.of(weighted(weight, numerator, numerator))
+  xx = FineSum.of(variance_term(weight, denominator, denominator))
+  yy = FineSum.of(variance_term(weight, numerator, numerator))
   if xx.rounded == 0.0 {
     Spread { yy, residual: yy.rounded }
   } else {
-    Spread { xx, xy: FineSum.of(weighted(weight, denominator, numerator)), yy }
+    Spread { xx, xy: FineSum.of(variance_term(weight, denominator, numerator)), yy }
   }
 }
 

@@ -1,4 +1,4 @@
-// How many draws an answer's error really rests on.
+// What each draw adds to an answer's variance, and how many draws that variance really rests on.
 
 // The sum of the variances that some draws add, and the sum of their squares.
 pub data Variance { total: F64, squares: F64 }
@@ -8,7 +8,7 @@ const rounding_allowance = 1.000001
 
 // A draw's term in a variance or a covariance. At very long odds its weight overflows to infinity,
 // but a zero still adds nothing.
-pub inline fn weighted(weight: F64, first: F64, second: F64) -> F64 {
+pub inline fn variance_term(weight: F64, first: F64, second: F64) -> F64 {
   if first == 0.0 or second == 0.0 { 0.0 } else { weight * first * second }
 }
 

@@ -37,6 +37,6 @@ fn Tally.missed_event_leaves_too_few(self, label: Str, size: F64, variance: Vari
   if odds.is_certain() { return false }
 
   minimum = standards_types.effective_minimum(@standards)
-  added = weighted(odds.unit_variance(), size, size)
+  added = variance_term(odds.unit_variance(), size, size)
   variance.with_draw(added).effective_draws(at_most: minimum) < minimum
 }
