@@ -1,7 +1,8 @@
 // A long run of small merges has to take time that goes by what comes in, and not by how much the
 // receiver holds. Tests have no real clock, so this is a script.
 
-import sampled { Answer, Event, Odds, Tally }
+import sampled { Event, Odds, Tally }
+import ./support/answers { check }
 
 fn main() {
   with_denominators = roll_up(:denominator)
@@ -44,8 +45,4 @@ fn host(customer: Str, declared: Declared) -> Tally {
   tally.add(Event { labels: [customer] }, Odds.one_in(100))
   tally.add(Event { labels: [customer, "{customer}/failed"] }, Odds.certain())
   tally
-}
-
-fn check(answer: Answer, expected: Str) {
-  if "{answer}" != expected { panic("expected {expected}, but got {answer}") }
 }

@@ -2,6 +2,7 @@
 // no real clock, so this is a script.
 
 import sampled { Answer, Event, Odds, Tally }
+import ./support/answers { check }
 
 fn main() {
   apart = recorded(thinned: ["debug"])
@@ -38,8 +39,4 @@ fn recorded(thinned: [Text]) -> Tally {
 
 fn over_customer7(tally: Tally, label: Str) -> Answer {
   tally.ratio(:count(label), :count("customer7")) else panic("that customer was recorded")
-}
-
-fn check(answer: Answer, expected: Str) {
-  if "{answer}" != expected { panic("expected {expected}, but got {answer}") }
 }

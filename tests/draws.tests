@@ -1,7 +1,7 @@
 // An answer has too few draws if only a few of them make its error, however many it has.
 
 import sampled { Answer, Event, Odds, Standards, Tally }
-import ./helpers { add_many, event }
+import ./helpers { add_many, event, found, over_requests }
 
 fn effective_draws(answer: Answer) -> Int { answer.even_if_unreliable().effective_draws }
 
@@ -67,12 +67,9 @@ fn outcome(label: Str, bytes: Int = 1) -> Event {
   Event { labels: ["request", label], value: :whole(bytes) }
 }
 
-fn found(answer: Answer?) -> Answer { answer else panic("the test recorded the denominator") }
-
 test "a success rate rests on as few draws as its failure rate" {
   failures = each(1, 2, 10, 29, 30)
-  var tally = Tally.new()
-  tally.declare_denominator("request")
+  var tally = over_requests()
   add_many(edit tally, 199 * failures, outcome("succeeded"), one_in: 1000)
   add_many(edit tally, failures, outcome("failed"), one_in: 1000)
   for label in ["succeeded", "failed"] {
@@ -84,8 +81,7 @@ test "a success rate rests on as few draws as its failure rate" {
 }
 
 test "near the minimum, only the rarer of a rate and its complement is marked" {
-  var tally = Tally.new()
-  tally.declare_denominator("request")
+  var tally = over_requests()
   add_many(edit tally, 175, outcome("succeeded"), one_in: 1000)
   add_many(edit tally, 25, outcome("failed"), one_in: 1000)
   expect found(tally.ratio(:count("failed"), :count("request"))).warnings() == [:too_few_draws]

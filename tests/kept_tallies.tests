@@ -1,9 +1,10 @@
 // Merges that are given the odds at which the other tally was kept.
 
 import sampled { Event, Odds, Tally, TooLarge, Undeclared }
-import ./helpers { add_many, doubled, event, failure_rate, merged, reloaded, tally_with }
-
-const failure = Event { labels: ["request", "failed"] }
+import ./helpers {
+  add_many, doubled, event, failure, merged, minute_on_host, over_requests, per_request, reloaded,
+  tally_with,
+}
 
 fn each_kept(tallies: [Tally], one_in: Int) -> Tally {
   var receiver = Tally.new()
@@ -12,19 +13,13 @@ fn each_kept(tallies: [Tally], one_in: Int) -> Tally {
 }
 
 test "a merge at certain odds is one with none" {
-  var host = Tally.new()
-  host.declare_denominator("request")
-  host.declare_default_longest_odds(Odds.one_in(1000))
-  host.declare_longest_odds("failed", Odds.certain())
-  add_many(edit host, 20, event("request"), one_in: 1000)
-  add_many(edit host, 12, failure, one_in: 1)
-
+  host = minute_on_host()
   certain = each(Odds.certain(), Odds.one_in(1), Odds.probability(1.0))
   var fleet = Tally.new()
   for _ in 0..3 { fleet.merge(reloaded(host), certain) }
   expect "{fleet.count("request")}" == "60036 (44862 to 75210)"
   expect "{fleet.count("failed")}" == "exactly 36"
-  expect "{failure_rate(fleet)}" == "0.000600 (0.000448 to 0.000751)"
+  expect "{per_request(fleet, "failed")}" == "0.000600 (0.000448 to 0.000751)"
   expect fleet.save() == merged([Tally.new(), host, host, host]).save()
 }
 
@@ -80,23 +75,21 @@ test "a kept tally's default odds are lengthened" {
 test "a rate works over kept tallies, until one hasn't declared its denominator" {
   var fleet = Tally.new()
   for n in 0..100 {
-    var host = Tally.new()
-    host.declare_denominator("request")
+    var host = over_requests()
     host.add(if n < 40 { failure } else { event("request") }, Odds.certain())
     fleet.merge(host, Odds.one_in(10))
   }
 
-  expect "{failure_rate(fleet)}" == "0.400 (0.309 to 0.491)"
+  expect "{per_request(fleet, "failed")}" == "0.400 (0.309 to 0.491)"
   fleet.merge(tally_with(1, event("request"), one_in: 1), Odds.one_in(10))
-  expect failure_rate(fleet) fails Undeclared { label: "request" }
+  expect per_request(fleet, "failed") fails Undeclared { label: "request" }
 }
 
 test "a rate works over kept tallies whose bundles were thinned" {
   log = Event { labels: ["log"], own_odds: Odds.one_in(4) }
   var fleet = Tally.new()
   for n in 0..60 {
-    var host = Tally.new()
-    host.declare_denominator("request")
+    var host = over_requests()
     host.add_bundle([event("request")] + List.filled(1 + n / 20, log), Odds.certain())
     fleet.merge(host, Odds.one_in(5))
   }

@@ -1,13 +1,7 @@
 // What declared odds say about events that may all have been dropped.
 
-import sampled { Answer, Event, NotFinite, Odds, Quantity, Standards, Tally, Value }
-import ./helpers { add_many, event }
-
-fn found(answer: Answer?) -> Answer { answer else panic("the test recorded the denominator") }
-
-fn per_request(tally: Tally, label: Str) -> Answer {
-  found(tally.ratio(:count(label), :count("request")))
-}
+import sampled { Event, NotFinite, Odds, Quantity, Standards, Tally, Value }
+import ./helpers { add_many, event, failure, found, over_requests, per_request }
 
 // Only the failures of "pay" were kept.
 fn add_traffic(edit tally: Tally) {
@@ -120,8 +114,7 @@ test "odds whose variance is too large for a float give the warning, and no over
 
 // Each success has a size of its own, so that ratios of sums have some spread.
 fn with_successes(successes: Int) -> Tally {
-  var tally = Tally.new()
-  tally.declare_denominator("request")
+  var tally = over_requests()
   for size in 1..=successes {
     tally.add(Event { labels: ["request", "ok"], value: :whole(size) }, Odds.one_in(1000))
   }
@@ -221,15 +214,8 @@ fn batch(failures: Int) -> List<Event> {
   })
 }
 
-fn counting_requests() -> Tally {
-  var tally = Tally.new()
-  tally.declare_denominator("request")
-  tally.declare_default_longest_odds(Odds.one_in(1000))
-  tally
-}
-
 fn with_batches() -> Tally {
-  var tally = counting_requests()
+  var tally = over_requests(default_one_in: 1000)
   for n in 0..100 { tally.add_bundle(batch(38 + 4 * (n % 2)), Odds.one_in(10)) }
   tally
 }
@@ -242,10 +228,9 @@ test "a failure rate isn't reliable if its lone failures may all have been dropp
 }
 
 test "nor is it if each batch was a tally of its own" {
-  var fleet = counting_requests()
+  var fleet = over_requests(default_one_in: 1000)
   for n in 0..100 {
-    var host = Tally.new()
-    host.declare_denominator("request")
+    var host = over_requests()
     host.add_bundle(batch(38 + 4 * (n % 2)), Odds.certain())
     fleet.merge(host, Odds.one_in(10))
   }
@@ -260,8 +245,8 @@ test "a failure rate is reliable if no failure has longer odds than its batches"
 }
 
 test "a failure rate with enough failures at the longest odds is reliable" {
-  var tally = counting_requests()
+  var tally = over_requests(default_one_in: 1000)
   add_many(edit tally, 960, Event { labels: ["request", "ok"] }, one_in: 1000)
-  add_many(edit tally, 40, Event { labels: ["request", "failed"] }, one_in: 1000)
+  add_many(edit tally, 40, failure, one_in: 1000)
   expect "{per_request(tally, "failed")}" == "0.0400 (0.0279 to 0.0521)"
 }

@@ -1,16 +1,12 @@
 import sampled { Event, Odds, Standards, Tally, TooLarge, Undeclared }
-import ./helpers { add_many, doubled, event, failure_rate, merged, reloaded, tally_with }
-
-const failure = Event { labels: ["request", "failed"] }
+import ./helpers {
+  add_many, doubled, event, failure, merged, minute_on_host, over_requests, per_request, reloaded,
+  tally_with,
+}
 
 test "three tallies with too few draws are reliable together" {
-  var host = Tally.new()
-  host.declare_denominator("request")
-  host.declare_default_longest_odds(Odds.one_in(1000))
-  host.declare_longest_odds("failed", Odds.certain())
-  add_many(edit host, 20, event("request"), one_in: 1000)
-  add_many(edit host, 12, failure, one_in: 1)
-  for answer in [host.count("request"), host.count("failed"), failure_rate(host)] {
+  host = minute_on_host()
+  for answer in [host.count("request"), host.count("failed"), per_request(host, "failed")] {
     expect answer.warnings().has(:too_few_draws)
   }
 
@@ -18,7 +14,7 @@ test "three tallies with too few draws are reliable together" {
   fleet = merged([Tally.new(), sent, sent, sent])
   expect "{fleet.count("request")}" == "60036 (44862 to 75210)"
   expect "{fleet.count("failed")}" == "exactly 36"
-  expect "{failure_rate(fleet)}" == "0.000600 (0.000448 to 0.000751)"
+  expect "{per_request(fleet, "failed")}" == "0.000600 (0.000448 to 0.000751)"
 }
 
 test "a merged average has the receiver's confidence" {
@@ -83,8 +79,7 @@ test "one host's certain odds don't hide another's sampling" {
 }
 
 fn upgraded_host() -> Tally {
-  var host = Tally.new()
-  host.declare_denominator("request")
+  var host = over_requests()
   add_many(edit host, 100, event("request"), one_in: 1000)
   add_many(edit host, 40, failure, one_in: 1)
   host
@@ -93,18 +88,18 @@ fn upgraded_host() -> Tally {
 test "a denominator stands if the tally that didn't declare it never recorded it" {
   other = tally_with(50, event("failed"), one_in: 2)
   fleet = merged(each([upgraded_host(), other], [other, upgraded_host()]))
-  expect "{failure_rate(fleet)}" == "0.00140 (0.00106 to 0.00174)"
+  expect "{per_request(fleet, "failed")}" == "0.00140 (0.00106 to 0.00174)"
 }
 
 test "a denominator that one tally recorded without declaring is lost for good" {
   other = tally_with(1, event("request"), one_in: 1)
   var fleet = merged(each([upgraded_host(), other], [other, upgraded_host()]))
   expect "{fleet.count("request")}" == "100041 (80451 to 119631)"
-  expect failure_rate(fleet) fails Undeclared { label: "request" }
+  expect per_request(fleet, "failed") fails Undeclared { label: "request" }
   expect fleet.declare_denominator("request") fails Undeclared { label: "request" }
 
   fleet.merge(upgraded_host())
-  expect failure_rate(fleet) fails Undeclared { label: "request" }
+  expect per_request(fleet, "failed") fails Undeclared { label: "request" }
 }
 
 test "a label that's lost as a denominator still has its ratios over itself" {
@@ -116,7 +111,7 @@ test "a label that's lost as a denominator still has its ratios over itself" {
   }
 
   tally.merge(undeclared)
-  expect failure_rate(tally) fails Undeclared { label: "request" }
+  expect per_request(tally, "failed") fails Undeclared { label: "request" }
   for answer in [tally.average("request"), tally.ratio(:sum("request"), :count("request"))] {
     expect answer is some(:reliable(mean))
       and "{mean}" == "50.5 (45.1 to 55.9)"

@@ -3,7 +3,7 @@
 
 import random
 import sampled { Answer, Event, Odds, Tally }
-import ./helpers { add_many, event }
+import ./helpers { add_many, event, over_requests }
 
 const samples = 200
 
@@ -49,9 +49,7 @@ test "a success rate seldom misleads, however few sampled failures it expects to
   (successes, failures) = (200 * one_in, one_in * halves_kept / 2)
   var rng = random.new(1), answers = List<Answer?>()
   for _ in 0..samples {
-    var tally = Tally.new()
-    tally.declare_denominator("request")
-    tally.declare_default_longest_odds(Odds.one_in(one_in))
+    var tally = over_requests(default_one_in: one_in)
     offer(edit tally, edit rng, successes, Event { labels: ["request", "ok"] }, one_in)
     offer(edit tally, edit rng, failures, event("request"), one_in)
     add_many(edit tally, certain_failures, event("request"), one_in: 1)
@@ -65,8 +63,7 @@ test "a success rate seldom misleads, however few sampled failures it expects to
 
 // Twenty requests and some errors, which are kept or dropped together.
 fn batch(errors: Int) -> Tally {
-  var tally = Tally.new()
-  tally.declare_denominator("request")
+  var tally = over_requests()
   add_many(edit tally, 20, event("request"), one_in: 1)
   add_many(edit tally, errors, event("error"), one_in: 1)
   tally

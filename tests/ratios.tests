@@ -1,15 +1,11 @@
-import sampled { Answer, Event, Odds, Standards, Tally, Undeclared }
-import ./helpers { add_many, event, is_close }
-
-fn average(tally: Tally, label: Str) -> Answer {
-  tally.average(label) else panic("the test recorded this label")
-}
+import sampled { Event, Odds, Standards, Tally, Undeclared }
+import ./helpers { add_many, event, failure, found, is_close, over_requests, per_request }
 
 test "an average weighs each event by its odds" {
   var tally = Tally.new()
   add_many(edit tally, 99, event("latency", 10), one_in: 100)
   add_many(edit tally, 100, event("latency", 1010), one_in: 1)
-  expect "{average(tally, "latency")}" == "20.00 (18.06 to 21.94)"
+  expect "{found(tally.average("latency"))}" == "20.00 (18.06 to 21.94)"
 }
 
 test "an average of nothing is none" { expect Tally.new().average("latency") is none }
@@ -17,7 +13,7 @@ test "an average of nothing is none" { expect Tally.new().average("latency") is 
 test "an unsampled average has no error" {
   var tally = Tally.new()
   for value in 1..=40 { tally.add(event("latency", value), Odds.certain()) }
-  expect average(tally, "latency") is :reliable(mean)
+  expect found(tally.average("latency")) is :reliable(mean)
     and mean.value == 20.5
     and mean.standard_error == 0.0
 }
@@ -29,7 +25,7 @@ test "an average's error isn't lost beside a large offset" {
     add_many(edit tally, 50, event("time", offset + value), one_in: 10)
   }
 
-  expect average(tally, "time") is :reliable(mean)
+  expect found(tally.average("time")) is :reliable(mean)
     and mean.standard_error.is_near(F64.sqrt(0.009), 1e-6)
 }
 
@@ -37,43 +33,33 @@ test "a sample whose values are all the same isn't taken to have no error" {
   var tally = Tally.new()
   size = each(0.1, -0.1, 1e-9, 123_456_789.1)
   add_many(edit tally, 1000, Event { labels: ["size"], value: :real(size) }, one_in: 7)
-  expect average(tally, "size").warnings() == [:no_spread]
+  expect found(tally.average("size")).warnings() == [:no_spread]
 }
 
 test "an average inherits the warnings of its sum and its count" {
   var tally = Tally.new()
   add_many(edit tally, 1000, event("rarely nonzero", 0), one_in: 2)
   add_many(edit tally, 29, event("rarely nonzero", 1), one_in: 2)
-  expect average(tally, "rarely nonzero").warnings() == [:too_few_draws]
+  expect found(tally.average("rarely nonzero")).warnings() == [:too_few_draws]
 
   for label in ["heavy sum", "heavy count"] { add_many(edit tally, 1000, event(label), one_in: 2) }
   tally.add(event("heavy sum", 5000), Odds.one_in(2))
   tally.add(event("heavy count", 0), Odds.one_in(1000))
-  expect average(tally, "heavy sum").warnings() == [:too_few_draws, :dominated]
-  expect average(tally, "heavy count").warnings() == [:too_few_draws, :dominated]
-}
-
-fn over_requests() -> Tally {
-  var tally = Tally.new()
-  tally.declare_denominator("request")
-  tally
-}
-
-fn per_request(tally: Tally, label: Str) -> Answer {
-  tally.ratio(:count(label), :count("request")) else panic("the test recorded requests")
+  expect found(tally.average("heavy sum")).warnings() == [:too_few_draws, :dominated]
+  expect found(tally.average("heavy count")).warnings() == [:too_few_draws, :dominated]
 }
 
 test "a failure rate is uncertain even if every failure was kept" {
   var tally = over_requests()
   add_many(edit tally, 99, event("request"), one_in: 100)
-  add_many(edit tally, 100, Event { labels: ["request", "failed"] }, one_in: 1)
+  add_many(edit tally, 100, failure, one_in: 1)
   expect "{per_request(tally, "failed")}" == "0.01000 (0.00806 to 0.01194)"
 }
 
 test "a rate's range isn't cut off at zero" {
   var tally = over_requests()
   add_many(edit tally, 99, event("request"), one_in: 10)
-  tally.add(Event { labels: ["request", "failed"] }, Odds.one_in(10))
+  tally.add(failure, Odds.one_in(10))
   expect "{per_request(tally, "failed")}"
     == "0.0100 (-0.0085 to 0.0285) [unreliable: too few draws, dominated by a few heavily scaled draws]"
 }
@@ -93,7 +79,7 @@ test "labels that are kept together have a steadier ratio than labels that are k
 
 test "a ratio over another label needs a declaration before that label's events" {
   var tally = over_requests()
-  tally.add(Event { labels: ["request", "failed"] }, Odds.certain())
+  tally.add(failure, Odds.certain())
   tally.declare_denominator("request")
   expect tally.declare_denominator("failed") fails Undeclared { label: "failed" }
   expect tally.ratio(:count("request"), :count("failed")) fails Undeclared { label: "failed" }
@@ -144,8 +130,8 @@ test "every kind of answer has the caller's confidence" {
   for answer in [
     tally.count("query"),
     tally.sum("query"),
-    average(tally, "query"),
-    tally.ratio(:sum("query"), :count("request")) else panic("the test recorded requests"),
+    found(tally.average("query")),
+    found(tally.ratio(:sum("query"), :count("request"))),
   ] {
     estimate = answer.even_if_unreliable()
     margin = 2.575829303549 * estimate.standard_error

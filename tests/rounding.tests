@@ -2,7 +2,7 @@
 
 import random
 import sampled { Event, Odds, Standards, Tally, Warning }
-import ./helpers { add_many, event, is_close, merged }
+import ./helpers { add_many, event, is_close, merged, over_requests }
 
 test "many light draws after a few heavy ones don't give equal values a spread" {
   var tally = Tally.new()
@@ -49,8 +49,7 @@ test "a mean's error is right after long runs of draws at any odds, and at any o
   var rng = random.new(seed)
   runs = List.filled_by(2 + rng.below(3), _ => random_run(edit rng))
   offset = Int.pow(10, rng.below(13)) * (if rng.chance(0.5) { 1 } else { -1 })
-  var tally = Tally.new()
-  tally.declare_denominator("request")
+  var tally = over_requests()
   for run in runs {
     timed = Event { labels: ["request", "time"], value: :whole(offset + run.value) }
     for _ in 0..run.times { tally.add(timed, Odds.probability(run.chance)) }
@@ -151,8 +150,7 @@ test "moving any whole amount between events that share their fate changes no an
 }
 
 fn tally_of_run(run: Run, offset: Int) -> Tally {
-  var tally = Tally.new()
-  tally.declare_denominator("request")
+  var tally = over_requests()
   timed = Event { labels: ["request", "time"], value: :whole(offset + run.value) }
   for _ in 0..run.times { tally.add(timed, Odds.probability(run.chance)) }
   tally

@@ -1,5 +1,5 @@
 import sampled { Event, Odds, Standards, Tally }
-import ./helpers { add_many, event, is_close, reloaded }
+import ./helpers { add_many, event, is_close, over_requests, reloaded }
 
 const awkward = "line\n\"quote"
 
@@ -51,8 +51,7 @@ test "a saved tally is refused if it's cut, added to or changed in any byte" {
 }
 
 test "a saved tally stays small, however many events it has" {
-  var tally = Tally.new()
-  tally.declare_denominator("request")
+  var tally = over_requests()
   tally.add(Event { labels: ["request", "failed"], value: :whole(5) }, Odds.one_in(10))
   at_first = tally.save().size
   for _ in 0..62 { tally.merge(copy tally) }

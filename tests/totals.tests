@@ -1,5 +1,5 @@
 import sampled { Event, NotFinite, Odds, Standards, Tally }
-import ./helpers { add_many, event, is_close }
+import ./helpers { add_many, event, failure, is_close }
 
 test "ordinary requests are scaled up, and failures that were all kept are exact" {
   var tally = Tally.new()
@@ -93,7 +93,7 @@ test "a sum that outgrows a float says so, and leaves the count alone" {
 test "a label that's declared as sampled isn't exact just because only certain events arrived" {
   var tally = Tally.new()
   tally.declare_sampled("request")
-  add_many(edit tally, 40, Event { labels: ["request", "failed"] }, one_in: 1)
+  add_many(edit tally, 40, failure, one_in: 1)
   expect "{tally.count("request")}" == "40 [unreliable: too few draws]"
   expect "{tally.count("failed")}" == "exactly 40"
 }

@@ -2,7 +2,7 @@
 
 import random
 import sampled { Answer, Event, Odds, Tally }
-import ./helpers { is_close }
+import ./helpers { is_close, over_requests }
 
 // One way that the sampling could have gone so far.
 data Outcome<T: Owned> { chance: F64, kept: T }
@@ -102,8 +102,7 @@ fn make_trace(edit rng: random.Rng) -> List<Event> {
 }
 
 fn sample(traces: [List<Event>], edit rng: random.Rng) -> Tally {
-  var tally = Tally.new()
-  tally.declare_denominator("request")
+  var tally = over_requests()
   for events in traces {
     one_in = if events[0].labels.has("failed") { 1 } else { 20 }
     if rng.below(one_in) != 0 { continue }
@@ -176,8 +175,7 @@ fn sample_hosts(hosts: [List<Event>], edit rng: random.Rng) -> Tally {
   var fleet = Tally.new()
   for events in hosts {
     if rng.below(10) != 0 { continue }
-    var host = Tally.new()
-    host.declare_denominator("request")
+    var host = over_requests()
     for event in events {
       if rng.chance(0.5) { host.add(event, Odds.one_in(2)) }
     }
