@@ -1,7 +1,8 @@
 // What declared odds say about events that may all have been dropped.
 
-import sampled { Event, NotFinite, Odds, Quantity, Standards, Tally, Value }
+import sampled { Event, NotFinite, Odds, Standards, Tally, Value }
 import ./helpers { add_many, event, failure, found, over_requests, per_request }
+import ./rows { Label, all_quantities, names }
 
 // Only the failures of "pay" were kept.
 fn add_traffic(edit tally: Tally) {
@@ -154,14 +155,13 @@ test "a rate with no failures may have missed some, but a count over itself can'
   expect per_request(tally, "request").warnings() == [:no_spread]
 }
 
-type Label = a | b | c
 type OneIn = Int where 1 <= it <= 2
 data Recorded { labels: List<Label>, value: Value, one_in: OneIn }
 
 // The value and the standard error of every answer. They're printed so that NaN equals itself.
 fn all_numbers(tally: Tally) -> List<Text> {
   var answers = Label.all.flat_map(label => [tally.count(label.name), tally.sum(label.name)])
-  quantities = Label.all.flat_map(label => [Quantity.count(label.name), Quantity.sum(label.name)])
+  quantities = all_quantities()
   for above in quantities {
     answers.append(quantities.filter_map(below => tally.ratio(above, below)))
   }
@@ -175,7 +175,7 @@ fn expect_same_numbers(events: [Recorded], declared: [(Label?, OneIn)]) {
   var tally = Tally.new()
   for label in Label.all { tally.declare_denominator(label.name) }
   for recorded in events {
-    labels = recorded.labels.map(label => "{label.name}")
+    labels = names(recorded.labels)
     tally.add(
       Event { labels, value: recorded.value },
       Odds.one_in(recorded.one_in),

@@ -4,8 +4,8 @@
 import random
 import sampled { Answer, Estimate, Event, Odds, Quantity, Standards, Tally }
 import ./helpers { is_close }
+import ./rows { Label, names }
 
-type Label = a | b | c
 type OneIn = Int where 1 <= it <= 4
 data Row { labels: List<Label>, halves: i8, one_in: OneIn }
 data Bundle { rows: List<Row>, one_in: OneIn }
@@ -75,7 +75,7 @@ fn tally_of(bundles: [Bundle], caller: Caller = :usual, declared: [Declaration] 
 
 fn event_of(row: Row) -> Event {
   Event {
-    labels: row.labels.map(label => "{label.name}"),
+    labels: names(row.labels),
     value: :real(F64(row.halves) / 2.0),
     own_odds: Odds.one_in(row.one_in),
   }

@@ -2,13 +2,11 @@
 // tally would that had been told everything directly. model.tests covers how their longest odds
 // combine.
 
-import sampled { Answer, Event, Odds, Quantity, Standards, Tally }
+import sampled { Answer, Odds, Standards, Tally }
 import ./helpers { is_close, reloaded }
+import ./rows { Label, OneIn, Row, all_quantities, thinned_event }
 
-type Label = a | b | c
 type Host = Int where 0 <= it <= 2
-type OneIn = Int where 1 <= it <= 3
-data Row { labels: List<Label>, value: i8, one_in: OneIn }
 data Bundle { rows: List<Row>, one_in: OneIn }
 
 type Step =
@@ -46,13 +44,7 @@ fn Told.joined(self, other: Told) -> Told {
 fn new_tally(host: Int) -> Tally { Tally.new(Standards { min_draws: 2 + host }) }
 
 fn record(edit tally: Tally, bundle: Bundle) {
-  events = bundle.rows.map(row => Event {
-    labels: row.labels.map(label => "{label.name}"),
-    value: :whole(row.value),
-    own_odds: Odds.one_in(row.one_in),
-  })
-
-  tally.add_bundle(events, Odds.one_in(bundle.one_in))
+  tally.add_bundle(bundle.rows.map(thinned_event), Odds.one_in(bundle.one_in))
 }
 
 fn told_directly(told: Told, host: Int) -> Tally {
@@ -80,7 +72,7 @@ fn expect_answers_as_told(tally: Tally, told: Told, host: Int) {
     expect_alike(tally.sum(label.name), single.sum(label.name))
   }
 
-  quantities = Label.all.flat_map(label => [Quantity.count(label.name), Quantity.sum(label.name)])
+  quantities = all_quantities()
   for above in quantities {
     for below in quantities {
       wanted = single.ratio(above, below) catch _ {

@@ -1,8 +1,8 @@
 // Rounding mustn't build up until it changes an answer, its error or its warnings.
 
 import random
-import sampled { Event, Odds, Standards, Tally, Warning }
-import ./helpers { add_many, event, is_close, merged, over_requests }
+import sampled { Answer, Event, Odds, Standards, Tally, Warning }
+import ./helpers { add_many, event, found, is_close, merged, over_requests }
 
 test "many light draws after a few heavy ones don't give equal values a spread" {
   var tally = Tally.new()
@@ -45,23 +45,49 @@ fn error_of_mean(runs: [Run]) -> F64 {
   variance.sqrt() / count
 }
 
-test "a mean's error is right after long runs of draws at any odds, and at any offset" (seed: u64) {
+fn add_run(edit tally: Tally, run: Run, offset: Int) {
+  timed = Event { labels: ["request", "time"], value: :whole(offset + run.value) }
+  for _ in 0..run.times { tally.add(timed, Odds.probability(run.chance)) }
+}
+
+fn tally_of_run(run: Run, offset: Int) -> Tally {
+  var tally = over_requests()
+  add_run(edit tally, run, offset)
+  tally
+}
+
+// The mean time, as an average and as a ratio of two labels.
+fn means(tally: Tally) -> List<Answer> {
+  [found(tally.average("time")), found(tally.ratio(:sum("time"), :count("request")))]
+}
+
+// Makes up some runs and an offset, which `record` turns into a tally.
+fn expect_right_error_of_mean<E>(seed: u64, record: fn([Run], Int) -> Tally fails E) {
   var rng = random.new(seed)
   runs = List.filled_by(2 + rng.below(3), _ => random_run(edit rng))
   offset = Int.pow(10, rng.below(13)) * (if rng.chance(0.5) { 1 } else { -1 })
-  var tally = over_requests()
-  for run in runs {
-    timed = Event { labels: ["request", "time"], value: :whole(offset + run.value) }
-    for _ in 0..run.times { tally.add(timed, Odds.probability(run.chance)) }
-  }
 
   // It may be off by the last few bits of the mean, however many draws there are.
   expected = error_of_mean(runs)
   allowance = 1e-9 * expected + 4.0 * F64.epsilon() * F64(offset.abs() + 100)
-  for found in [tally.average("time"), tally.ratio(:sum("time"), :count("request"))] {
-    expect found is some(mean)
-      and mean.even_if_unreliable().standard_error.is_near(expected, allowance)
+  for mean in means(record(runs, offset)) {
+    expect mean.even_if_unreliable().standard_error.is_near(expected, allowance)
   }
+}
+
+test "a mean's error is right after long runs of draws at any odds, and at any offset" (seed: u64) {
+  expect_right_error_of_mean(seed, (runs, offset) => {
+    var tally = over_requests()
+    for run in runs { add_run(edit tally, run, offset) }
+    tally
+  })
+}
+
+test "a mean's error is right after merging long runs of draws, at any offset" (seed: u64) {
+  expect_right_error_of_mean(
+    seed,
+    (runs, offset) => merged(runs.map(run => tally_of_run(run, offset))),
+  )
 }
 
 // Records 40 certain spans of 100 ns, each as the time of its end less the time of its start.
@@ -149,27 +175,6 @@ test "moving any whole amount between events that share their fate changes no an
   expect shifted.average("a") == plain.average("a")
 }
 
-fn tally_of_run(run: Run, offset: Int) -> Tally {
-  var tally = over_requests()
-  timed = Event { labels: ["request", "time"], value: :whole(offset + run.value) }
-  for _ in 0..run.times { tally.add(timed, Odds.probability(run.chance)) }
-  tally
-}
-
-test "a mean's error is as right when each run was a tally of its own" (seed: u64) {
-  var rng = random.new(seed)
-  runs = List.filled_by(2 + rng.below(3), _ => random_run(edit rng))
-  offset = Int.pow(10, rng.below(13)) * (if rng.chance(0.5) { 1 } else { -1 })
-  tally = merged(runs.map(run => tally_of_run(run, offset)))
-
-  expected = error_of_mean(runs)
-  allowance = 1e-9 * expected + 4.0 * F64.epsilon() * F64(offset.abs() + 100)
-  for found in [tally.average("time"), tally.ratio(:sum("time"), :count("request"))] {
-    expect found is some(mean)
-      and mean.even_if_unreliable().standard_error.is_near(expected, allowance)
-  }
-}
-
 test "many light merges neither give equal values a spread, nor hide the one that differs" {
   now = 1_800_000_000_000
   var tally = tally_of_run(Run { times: 39, value: 0, chance: 1e-5 }, now)
@@ -177,9 +182,7 @@ test "many light merges neither give equal values a spread, nor hide the one tha
   tally.merge(tally_of_run(Run { times: 1, value, chance: 1e-5 }, now))
   light = tally_of_run(Run { times: 3, value: 0, chance: 0.9 }, now)
   for _ in 0..100_000 { tally.merge(light) }
-  for found in [tally.average("time"), tally.ratio(:sum("time"), :count("request"))] {
-    expect found?.warnings() == [warning]
-  }
+  for mean in means(tally) { expect mean.warnings() == [warning] }
 }
 
 test "a host's one small failure is noticed beside other hosts' successes of any size" {
@@ -211,8 +214,7 @@ fn tally_of_sizes(sizes: [F64]) -> Tally {
 }
 
 fn error_over_sum(tally: Tally) -> F64 {
-  found = tally.ratio(:count("a"), :sum("a")) else panic("the sizes are positive")
-  found.even_if_unreliable().standard_error
+  found(tally.ratio(:count("a"), :sum("a"))).even_if_unreliable().standard_error
 }
 
 test "a ratio's error includes a tiny value, whether it comes before or after a huge one" {
@@ -249,9 +251,8 @@ test "an offset doesn't change a mean's error over tallies that were kept at odd
 
   expected = plain.average("time")?.even_if_unreliable().standard_error else panic("it has events")
   allowance = 1e-9 * expected + 4.0 * F64.epsilon() * F64(offset)
-  for found in [shifted.average("time"), shifted.ratio(:sum("time"), :count("request"))] {
-    expect found is some(mean)
-      and mean.even_if_unreliable().standard_error.is_near(expected, allowance)
+  for mean in means(shifted) {
+    expect mean.even_if_unreliable().standard_error.is_near(expected, allowance)
   }
 }
 
@@ -262,7 +263,5 @@ test "keeping tallies at odds doesn't give equal values a spread" {
     fleet.merge(host, Odds.fraction(7, 1000 + n))
   }
 
-  for found in [fleet.average("time"), fleet.ratio(:sum("time"), :count("request"))] {
-    expect found?.warnings() == [:no_spread]
-  }
+  for mean in means(fleet) { expect mean.warnings() == [:no_spread] }
 }

@@ -1,5 +1,6 @@
 import sampled { Event, Odds, Standards, Tally }
 import ./helpers { add_many, event, is_close, over_requests, reloaded }
+import ./rows { Label, Row, thinned_event }
 
 const awkward = "line\n\"quote"
 
@@ -125,10 +126,6 @@ test "a tally still saves as the same bytes of version 2, and they load" {
   expect "{loaded.count("late")}" == "40 [unreliable: too few draws]"
 }
 
-type Label = a | b | c
-type OneIn = Int where 1 <= it <= 3
-data Row { labels: List<Label>, value: i8, one_in: OneIn }
-
 // The saved size of one certain bundle, less that of the declarations.
 fn size_of(events: [Event], denominators: [Label]) -> Int {
   var tally = Tally.new()
@@ -146,12 +143,7 @@ test "a certain bundle's other labels take no more room for being beside thinned
   others: List<List<Label>>,
   denominators: List<Label>,
 ) {
-  thinned = rows.map(row => Event {
-    labels: row.labels.map(label => "{label}"),
-    value: :whole(row.value),
-    own_odds: Odds.one_in(row.one_in),
-  })
-
+  thinned = rows.map(thinned_event)
   kept = others.map(labels => Event { labels: labels.map(label => "other {label}") })
   expect size_of(thinned + kept, denominators)
     == size_of(thinned, denominators) + size_of(kept, denominators)

@@ -2,6 +2,7 @@
 
 import sampled { Event, Odds, Quantity, Tally }
 import ./helpers { event, tally_with }
+import ./rows { Label, Row, names }
 
 test "a zero at very long odds changes nothing in a sum" {
   var tally = Tally.new()
@@ -24,10 +25,6 @@ test "a zero at very long odds changes nothing in a sum" {
   expect tally.average("query") is some(:unreliable(_, _))
 }
 
-type Label = a | b | c
-type OneIn = Int where 1 <= it <= 3
-data Row { labels: List<Label>, value: i8, one_in: OneIn }
-
 // A chance from 1 down to 1e-300.
 type Remoteness = Int where 0 <= it <= 6
 
@@ -47,8 +44,6 @@ fn Nothing.events(self) -> List<Event> {
     })
   }
 }
-
-fn names(labels: [Label]) -> List<Text> { labels.map(label => "{label}") }
 
 fn with_denominators() -> Tally {
   var tally = Tally.new()
