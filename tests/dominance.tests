@@ -1,3 +1,5 @@
+// When an answer has the warning `:dominated`.
+
 import sampled { Odds, Standards, Tally }
 import ./helpers { add_many, event }
 

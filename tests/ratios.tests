@@ -1,3 +1,5 @@
+// Averages and ratios.
+
 import sampled { Event, Odds, Standards, Tally, Undeclared }
 import ./helpers { add_many, event, failure, found, is_close, over_requests, per_request }
 

@@ -1,6 +1,7 @@
+// Saving and loading, including tallies that earlier releases saved.
+
 import sampled { Event, Odds, Standards, Tally }
 import ./helpers { add_many, event, is_close, over_requests, reloaded }
-import ./rows { Label, Row, thinned_event }
 
 const awkward = "line\n\"quote"
 
@@ -124,27 +125,4 @@ test "a tally still saves as the same bytes of version 2, and they load" {
   loaded.merge(sampling)
   expect loaded.count("late") == loaded.count("failed")
   expect "{loaded.count("late")}" == "40 [unreliable: too few draws]"
-}
-
-// The saved size of one certain bundle, less that of the declarations.
-fn size_of(events: [Event], denominators: [Label]) -> Int {
-  var tally = Tally.new()
-  for label in denominators {
-    for name in ["{label}", "other {label}"] { tally.declare_denominator(name) }
-  }
-
-  before = tally.save().size
-  tally.add_bundle(events, Odds.certain())
-  tally.save().size - before
-}
-
-test "a certain bundle's other labels take no more room for being beside thinned events" (
-  rows: List<Row>,
-  others: List<List<Label>>,
-  denominators: List<Label>,
-) {
-  thinned = rows.map(thinned_event)
-  kept = others.map(labels => Event { labels: labels.map(label => "other {label}") })
-  expect size_of(thinned + kept, denominators)
-    == size_of(thinned, denominators) + size_of(kept, denominators)
 }

@@ -1,3 +1,5 @@
+// Counts and sums.
+
 import sampled { Event, NotFinite, Odds, Standards, Tally }
 import ./helpers { add_many, event, failure, is_close }
 

@@ -1,3 +1,5 @@
+// Merges at certain odds, with known answers. kept_tallies.tests has those at other odds.
+
 import sampled { Event, Odds, Standards, Tally, TooLarge, Undeclared }
 import ./helpers {
   add_many, doubled, event, failure, merged, minute_on_host, over_requests, per_request, reloaded,

@@ -1,63 +1,8 @@
-// What declared odds say about events that may all have been dropped.
+// When an answer has the warning `:may_have_missed_events`: first by example, then by simulation.
 
-import sampled { Event, NotFinite, Odds, Standards, Tally, Value }
+import random
+import sampled { Answer, Event, Odds, Standards, Tally }
 import ./helpers { add_many, event, failure, found, over_requests, per_request }
-import ./rows { Label, all_quantities, names }
-
-// Only the failures of "pay" were kept.
-fn add_traffic(edit tally: Tally) {
-  tally.declare_denominator("request")
-  add_many(edit tally, 100, Event { labels: ["request", "home"] }, one_in: 1000)
-  add_many(edit tally, 40, Event { labels: ["request", "failed", "pay"] }, one_in: 1)
-}
-
-fn declare_only_failures_certain(edit tally: Tally) {
-  tally.declare_default_longest_odds(Odds.one_in(1000))
-  tally.declare_longest_odds("failed", Odds.certain())
-}
-
-test "the tally's odds stop a route from looking exact, and leave failures exact" {
-  var early = Tally.new(), late = Tally.new()
-  declare_only_failures_certain(edit early)
-  add_traffic(edit early)
-  add_traffic(edit late)
-  expect "{late.count("pay")}" == "exactly 40"
-  declare_only_failures_certain(edit late)
-
-  for tally in [early, late] {
-    expect "{tally.count("pay")}" == "40 [unreliable: too few draws]"
-    expect "{tally.count("failed")}" == "exactly 40"
-    expect "{tally.count("request")}" == "100040 (80450 to 119630)"
-    expect "{per_request(tally, "failed")}" == "0.000400 (0.000322 to 0.000478)"
-  }
-}
-
-test "certain odds don't undo a sampled event or declare_sampled" {
-  var tally = Tally.new()
-  tally.declare_longest_odds("pay", Odds.certain())
-  add_many(edit tally, 30, event("pay"), one_in: 1000)
-  expect "{tally.count("pay")}" == "30000 (19270 to 40730)"
-
-  tally.declare_sampled("home")
-  tally.declare_longest_odds("home", Odds.certain())
-  add_many(edit tally, 40, event("home"), one_in: 1)
-  expect "{tally.count("home")}" == "40 [unreliable: too few draws]"
-}
-
-test "a label that never arrived is exactly zero just if its declared odds are certain" {
-  var tally = Tally.new()
-  declare_only_failures_certain(edit tally)
-  add_many(edit tally, each(0, 100), event("request"), one_in: 1000)
-  expect "{tally.count("failed")}" == "exactly 0 [unreliable: too few draws]"
-  expect "{tally.count("pay")}" == "0 [unreliable: too few draws]"
-}
-
-test "declaring a label's odds doesn't count as its first event" {
-  var tally = Tally.new()
-  tally.declare_longest_odds("request", Odds.one_in(1000))
-  expect tally.labels().is_empty()
-  expect tally.declare_denominator("request") succeeds
-}
 
 const missed = "[unreliable: events at the longest odds may have been missed]"
 
@@ -155,58 +100,6 @@ test "a rate with no failures may have missed some, but a count over itself can'
   expect per_request(tally, "request").warnings() == [:no_spread]
 }
 
-type OneIn = Int where 1 <= it <= 2
-data Recorded { labels: List<Label>, value: Value, one_in: OneIn }
-
-// The value and the standard error of every answer. They're printed so that NaN equals itself.
-fn all_numbers(tally: Tally) -> List<Text> {
-  var answers = Label.all.flat_map(label => [tally.count(label.name), tally.sum(label.name)])
-  quantities = all_quantities()
-  for above in quantities {
-    answers.append(quantities.filter_map(below => tally.ratio(above, below)))
-  }
-
-  answers
-    .map(answer => answer.even_if_unreliable())
-    .map(estimate => "{estimate.value} ± {estimate.standard_error}")
-}
-
-fn expect_same_numbers(events: [Recorded], declared: [(Label?, OneIn)]) {
-  var tally = Tally.new()
-  for label in Label.all { tally.declare_denominator(label.name) }
-  for recorded in events {
-    labels = names(recorded.labels)
-    tally.add(
-      Event { labels, value: recorded.value },
-      Odds.one_in(recorded.one_in),
-    ) catch NotFinite(_) {}
-  }
-
-  before = all_numbers(tally)
-  for (subject, one_in) in declared {
-    match subject {
-      some(label) => tally.declare_longest_odds(label.name, Odds.one_in(one_in))
-      none => tally.declare_default_longest_odds(Odds.one_in(one_in))
-    }
-
-    expect all_numbers(tally) == before
-  }
-}
-
-test "declaring odds changes no value or standard error" (
-  events: List<Recorded>,
-  first: (Label?, OneIn),
-  second: (Label?, OneIn),
-) {
-  expect_same_numbers(events, [first, second])
-}
-
-test "declaring odds doesn't even change the error of a ratio that has overflowed" {
-  huge = Recorded { labels: [:a], value: :real(1e308), one_in: 1 }
-  other = Recorded { labels: [:b], value: :whole(1), one_in: 2 }
-  expect_same_numbers([huge, huge, other], [(none, each(2, 1))])
-}
-
 // One of the batches of a service whose lone failures, kept at 1 in 1000, were all dropped.
 fn batch(failures: Int) -> List<Event> {
   List.filled_by(1000, at => {
@@ -227,7 +120,7 @@ test "a failure rate isn't reliable if its lone failures may all have been dropp
   expect "{tally.count("failed")}" == "40000 (32553 to 47447)"
 }
 
-test "nor is it if each batch was a tally of its own" {
+test "a failure rate over kept tallies isn't reliable if its lone failures may all have been dropped" {
   var fleet = over_requests(default_one_in: 1000)
   for n in 0..100 {
     var host = over_requests()
@@ -249,4 +142,92 @@ test "a failure rate with enough failures at the longest odds is reliable" {
   add_many(edit tally, 960, Event { labels: ["request", "ok"] }, one_in: 1000)
   add_many(edit tally, 40, failure, one_in: 1000)
   expect "{per_request(tally, "failed")}" == "0.0400 (0.0279 to 0.0521)"
+}
+
+// The rest sample populations whose events at the longest odds may well all be dropped. If those
+// odds are declared, an answer should seldom be both reliable and wrong. They rely on no formula.
+
+const samples = 200
+
+// Twice the 5% of ranges that are meant to miss, which is three standard deviations above it.
+const most_misleading = 20
+
+// Samples some equal events. It skips to each one that's kept, since most are dropped.
+fn offer(edit tally: Tally, edit rng: random.Rng, offered: Int, repeated: Event, one_in: Int) {
+  var position = 0.0
+  loop {
+    position += 1.0 + ((1.0 - rng.float()).ln() / (1.0 - 1.0 / F64(one_in)).ln()).floor()
+    if position > F64(offered) { return }
+    tally.add(repeated, Odds.one_in(one_in))
+  }
+}
+
+fn misleads(answer: Answer?, truth: F64) -> Bool {
+  answer is some(:reliable(estimate)) and not (estimate.low <= truth <= estimate.high)
+}
+
+test "a count seldom misleads, however few events it expects to keep at its longest odds" {
+  one_in = each(10, 30, 1000)
+  failures = each(200, 1000)
+  halves_kept = each(1, 4, 10, 120)
+  requests = one_in * halves_kept / 2
+  var rng = random.new(1), answers = List<Answer>()
+  for _ in 0..samples {
+    var tally = Tally.new()
+    tally.declare_default_longest_odds(Odds.one_in(one_in))
+    offer(edit tally, edit rng, failures, event("pay"), one_in: 2)
+    offer(edit tally, edit rng, requests, event("pay"), one_in)
+    answers.push(tally.count("pay"))
+  }
+
+  expect answers.count(answer => misleads(answer, F64(failures + requests))) <= most_misleading
+  if halves_kept == 120 { expect answers.all(answer => answer is :reliable(_)) }
+}
+
+test "a success rate seldom misleads, however few sampled failures it expects to keep" {
+  one_in = each(10, 1000)
+  certain_failures = each(1, 40)
+  halves_kept = each(1, 4, 10, 120)
+  (successes, failures) = (200 * one_in, one_in * halves_kept / 2)
+  var rng = random.new(1), answers = List<Answer?>()
+  for _ in 0..samples {
+    var tally = over_requests(default_one_in: one_in)
+    offer(edit tally, edit rng, successes, Event { labels: ["request", "ok"] }, one_in)
+    offer(edit tally, edit rng, failures, event("request"), one_in)
+    add_many(edit tally, certain_failures, event("request"), one_in: 1)
+    answers.push(tally.ratio(:count("ok"), :count("request")))
+  }
+
+  truth = F64(successes) / F64(successes + failures + certain_failures)
+  expect answers.count(answer => misleads(answer, truth)) <= most_misleading
+  if halves_kept == 120 { expect answers.all(answer => answer is some(:reliable(_))) }
+}
+
+// Twenty requests and some errors, which are kept or dropped together.
+fn steady_batch(errors: Int) -> Tally {
+  var tally = over_requests()
+  add_many(edit tally, 20, event("request"), one_in: 1)
+  add_many(edit tally, errors, event("error"), one_in: 1)
+  tally
+}
+
+test "a rate over steady batches seldom misleads, whichever label also has lone events" {
+  label = each("error", "request")
+  halves_kept = each(1, 4, 120)
+  (batches, lone) = ([steady_batch(9), steady_batch(11)], 25 * halves_kept)
+  var rng = random.new(1), answers = List<Answer?>()
+  for _ in 0..samples {
+    var tally = Tally.new()
+    tally.declare_longest_odds(label, Odds.one_in(50))
+    for n in 0..200 {
+      if rng.chance(0.5) { tally.merge(batches[n % 2], Odds.one_in(2)) }
+    }
+
+    offer(edit tally, edit rng, lone, event(label), one_in: 50)
+    answers.push(tally.ratio(:count("error"), :count("request")))
+  }
+
+  truth = if label == "error" { F64(2000 + lone) / 4000.0 } else { 2000.0 / F64(4000 + lone) }
+  expect answers.count(answer => misleads(answer, truth)) <= most_misleading
+  if halves_kept == 120 { expect answers.all(answer => answer is some(:reliable(_))) }
 }

@@ -1,5 +1,5 @@
-// A long run of small merges has to take time that goes by what comes in, and not by how much the
-// receiver holds. Tests have no real clock, so this is a script.
+// Rolls up 500,000 small tallies into one that keeps growing, which has to take seconds and give
+// the right answers. Tests have no real clock, so this is a script.
 
 import sampled { Event, Odds, Tally }
 import ./support/answers { check }
