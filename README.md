@@ -1,31 +1,33 @@
 # sampled
-Estimates counts, sums, averages and ratios from events that were kept at differing odds, such as one ordinary request in a thousand and every failed one. Each answer has an error range that respects events that were sampled together, and says when it can't be relied on.
+A busy service might record one ordinary request in a thousand, and every failed one, so adding up what it recorded gives the wrong totals. This Stet package estimates the true counts, sums, averages and ratios. You give it each event that was kept, with the odds at which it was kept. Each answer comes with an error range, which allows for events that were kept together, and says when it can't be relied on.
 
-Add it to a program with `stet add DIR you/sampled`, where DIR is this folder.
+It's proved that a total which is called exact is the true total of what was recorded, and that saving and loading changes nothing. The other estimates, their ranges and whether they're called reliable are mostly just tested. "What's proved and what's tested", at the end, has the details.
+
+## Getting started
+Add the package to a program with `stet add DIR you/sampled`, where DIR is this folder. Put this in the program's src/main.stet, and run it with `stet run src/main.stet`.
 
 ```stet
 import you/sampled { Event, Odds, Tally }
 
 fn main() {
   var tally = Tally.new()
+
+  // Say how you sample: one request in 1000 is kept, and so is every failure.
+  ordinary = Odds.one_in(1000)
+  tally.declare_default_longest_odds(ordinary)
+  tally.declare_longest_odds("failed", Odds.certain())
+
+  // Say what you'll divide by, before you record it.
   tally.declare_denominator("request")
 
-  // An ordinary trace gets through two samplers, and is kept or dropped as a whole.
-  ordinary = Odds.one_in(50).then(Odds.one_in(20))
-  tally.declare_default_longest_odds(ordinary)
-  for ms in 1..=100 {
-    query = Event { labels: ["query"], value: :whole(ms) }
-    tally.add_bundle([Event { labels: ["request"] }, query, query], ordinary)
-  }
-
-  // Every failure is kept.
-  tally.declare_longest_odds("failed", Odds.certain())
+  // Record each event that was kept, with its odds.
+  for ms in 1..=100 { tally.add(Event { labels: ["request", "ok"], value: :whole(ms) }, ordinary) }
   for _ in 0..40 { tally.add(Event { labels: ["request", "failed", "pay"] }, Odds.certain()) }
 
   Console.print("requests: {tally.count("request")}")
   Console.print("failures: {tally.count("failed")}")
   Console.print("payments: {tally.count("pay")}")
-  if tally.average("query") is some(mean) { Console.print("ms per query: {mean}") }
+  if tally.average("ok") is some(mean) { Console.print("ms per success: {mean}") }
   if tally.ratio(:count("failed"), :count("request")) is some(:reliable(rate)) {
     Console.print("failure rate: likely under {rate.high.to_fixed(5)}")
   }
@@ -35,16 +37,28 @@ fn main() {
 requests: 100040 (80450 to 119630)
 failures: exactly 40
 payments: 40 [unreliable: too few draws]
-ms per query: 50.5 (44.8 to 56.2)
+ms per success: 50.5 (44.8 to 56.2)
 failure rate: likely under 0.00048
 ```
-demo/main.stet samples a made-up day of traffic, and prints the estimates beside the truth. Build it with `stet build demo/main.stet -o tmp/demo`.
+The 100 ordinary requests stand for about 100,000. The range in parentheses is meant to hold the truth in 95% of samples. Every failure was kept, so their count is exact. Only the payments that failed were seen, and any number of others may have been dropped, so that answer is marked as unreliable.
+
+For a larger example, demo/main.stet samples a made-up day of traffic, and prints the estimates beside the truth. Build it with `stet build demo/main.stet -o tmp/demo`, and run tmp/demo.
+
+## Terms
+- A **tally** keeps a running count and sum for each label. It keeps no events.
+- An **event** has any number of `labels`, and a `value` that's `:whole(n)` or `:real(x)`, or 0 if it's left out.
+- **Odds** are the chance that something had of being kept. They're *certain* if it's always kept, and 1 in 1000 is *longer* than 1 in 10.
+- A **bundle** is a group of events that one decision kept together, such as the spans of a trace.
+- A **draw** is one separate piece of evidence: an event that was kept by itself, or a whole bundle. By default, an answer needs 30 draws to be reliable.
+- An answer's **effective draws** say how many equal draws its draws are worth. They're far fewer if a few draws make most of its error. By default, it needs 30 of these too.
+- A label's **longest odds** are the longest at which any of its events are kept. You declare them, because a dropped event leaves no trace.
+- A **denominator** is a label that you've declared other labels can be divided by.
 
 ## Recording
 | Call | What it does |
 |-|-|
 | `Odds.certain()`, `one_in(n)`, `fraction(kept, offered)`, `probability(p)` | Makes odds. It fails unless the chance is above 0 and at most 1. |
-| `odds.then(next)` | Gives the odds of getting through both stages. |
+| `odds.then(next)` | Gives the odds of getting through one sampler and then another. |
 | `tally.add(event, odds)` | Records an event that was kept by itself. |
 | `tally.add_bundle(events, odds)` | Records events that one decision kept together, as one draw. Like `add`, it fails if a value isn't finite. |
 | `tally.declare_default_longest_odds(odds)` | Gives the longest odds in use, over all stages, for every label that has none of its own, including those not yet seen. **With nothing declared, a spell in which all of a label's sampled events were dropped looks like an exact total of the rest.** |
@@ -52,40 +66,55 @@ demo/main.stet samples a made-up day of traffic, and prints the estimates beside
 | `tally.declare_sampled(label)` | Says that some of a label's events are sampled, without giving their odds. Its totals are then never exact, even if it's also declared certain. |
 | `tally.declare_denominator(label)` | Lets other labels be divided by this one. Call it before the label's first event. |
 
-Longest odds can be declared at any time, and apply to every answer after that. Of two for the same label, or two for the tally, the longer stand. A label whose longest odds aren't certain is treated as declared sampled. Each event is still recorded at the odds that it comes with, even if they're longer than was declared.
+Longest odds can be declared at any time, and apply to every answer after that, but a program that merges tallies should declare them first (see "Rolling up"). Of two for the same label, or two defaults, the longer stand. A label whose longest odds aren't certain is treated as declared sampled. Each event is still recorded at the odds that it comes with, even if they're longer than was declared.
 
-An event has any number of `labels`, and a `value` that's `:whole(n)` or `:real(x)`, or 0 if it's left out. If events are also thinned one by one within a bundle, give each its `own_odds` for that stage alone.
+### Bundles
+If one decision keeps or drops several events, record them in one call. Recording them one by one would count each as a separate draw, and could make the ranges too narrow.
 
-A label holds at most 2^63 - 1 draws, and an exact total that fits in 128 bits. `add` and `add_bundle` panic past either limit. Only merging the same events over and over gets that far.
+```stet
+import you/sampled { Event, Odds, Tally }
 
-`add_bundle` doesn't support bundles that are sampled within a sampled bundle. Record the smaller ones in a tally of their own, and merge it at the larger one's odds. Or, if all of the larger one's events are in smaller ones with the same odds, you can pass it at the combined odds, and the estimates will be right. **But use only the ranges of counts, and of sums with no negative values,** which will be too wide. Other ranges can be far too narrow, with no warning.
+fn main() {
+  var tally = Tally.new()
+
+  // A trace gets through two samplers, and is kept or dropped as a whole.
+  odds = Odds.one_in(50).then(Odds.one_in(20))
+  tally.declare_default_longest_odds(odds)
+  for ms in 1..=100 {
+    query = Event { labels: ["query"], value: :whole(ms) }
+    tally.add_bundle([Event { labels: ["request"] }, query, query], odds)
+  }
+
+  Console.print("queries: {tally.count("query")}")
+  Console.print("draws: {tally.count("query").even_if_unreliable().draws}")
+  if tally.average("query") is some(mean) { Console.print("ms per query: {mean}") }
+}
+```
+```text
+queries: 200000 (160820 to 239180)
+draws: 100
+ms per query: 50.5 (44.8 to 56.2)
+```
+If a bundle's events are also *thinned*, which means sampled one by one within it, give each its `own_odds` for that stage alone. If it holds smaller bundles that are sampled too, see "Limits".
 
 ## Asking
 `count(label)`, `sum(label)`, `average(label)` and `ratio(numerator, denominator)` give an answer, except that the last two give none if they would divide by zero. A ratio's sides are each `:count(label)` or `:sum(label)`. `labels()` lists the labels.
 
 An answer is `:reliable(estimate)` or `:unreliable(estimate, warnings)`, and `even_if_unreliable()` returns the estimate of either. An estimate has a `value`, a `standard_error`, a range from `low` to `high`, its number of `draws`, and its `effective_draws`. An unsampled total of whole numbers also has `exact`, a 128-bit integer.
 
-| Warning | When |
+| Warning | When it's given |
 |-|-|
-| `:too_few_draws` | It has fewer than 30 draws, or fewer than 30 effective draws, even if it's exact. |
+| `:too_few_draws` | The answer has fewer than 30 draws, or fewer than 30 effective draws, even if it's exact. |
 | `:dominated` | Scaling up the five heaviest draws moved the total by more than a quarter of its size. |
 | `:denominator_near_zero` | The range of a ratio's denominator includes zero. |
 | `:no_spread` | Every sampled draw gave the answer's own ratio, or so nearly that the error is under a trillionth of it. Such a sample can't show the error. |
 | `:overflow` | The estimate or its variance is too large for a float. |
 | `:may_have_missed_events` | One more event, kept by itself at a label's longest odds, would leave that label's count with too few effective draws. It's left off an answer that already has too few draws. |
 
-If anything in a total was sampled, its draws are only the bundles that add to its error. Its effective draws say how many equal draws those are worth. So 5,000 events kept at 99 in 100 and one kept at 1 in 1000 are 5,001 draws, but 1 effective draw. Uneven values also take more draws: an average needs about 100 if they're bell-shaped, 300 if they're exponential, and thousands if they have a long tail.
-
-An average or a ratio has too few draws, or is dominated, if either of its totals is. It also has too few if its own error comes from too few, as the rate of 199 successes in 200 does.
-
-`:may_have_missed_events` only concerns labels whose longest odds are declared and aren't certain. It marks the label's count, sum and average, and any ratio that uses the label. A ratio of two labels' counts also gets it if one more such event, with only the numerator's label or only the denominator's, would leave the ratio's own error with too few effective draws. That catches a failure rate or a success rate whose failures at the longest odds were all dropped. **An average, or a ratio with a sum, doesn't get this second check,** since a missed event could have any value. So it can be reliable and wrong when both of its totals are sound. The imagined event changes no number in any answer.
-
-To change the defaults, write `Tally.new(Standards { confidence: 0.99, min_draws: 100, max_heavy_share: 0.1 })`.
-
-The minimum for effective draws is `min_draws` too, unless you give `min_effective_draws`. Each has to be at least 2. `Standards { min_effective_draws: 10 }` marks fewer averages of skewed values, such as latencies, and still asks for 30 draws. **But lowering it lets a reliable answer's error rest on only that many.** Such a range is often too narrow, most of all when the sample missed a long tail, so it holds the truth less often than it should. `:may_have_missed_events` goes by the same minimum, so it's given less often too.
+**Show the unreliable answers too.** Showing only the reliable labels picks out overestimates, since a small label reaches 30 draws only by luck. "Limits" has the other ways in which a reliable answer can mislead.
 
 ## Rolling up
-Tallies can be saved, loaded and merged, so that many with too few draws give one answer for a fleet or a day.
+Tallies can be saved, loaded and merged. So each host can keep its own, and a *collector* can merge many that have too few draws into one answer for a fleet or a day.
 
 ```stet
 import you/sampled { Event, Odds, Tally }
@@ -122,6 +151,8 @@ failures: exactly 36
 failure rate: 0.000600 (0.000448 to 0.000751)
 ```
 **The tallies must cover separate decisions to keep events.** The package can't tell if one is merged twice, which counts its events twice, or if a bundle was split between two, which counts it as two draws and can make ranges too narrow.
+
+**A collector should declare its longest odds before it merges anything.** Declaring a label certain after a merge overrides the hosts' default odds, so its total can be called exact though they sampled it. Declaring it before the merge doesn't override them.
 
 | Call | What it does |
 |-|-|
@@ -162,7 +193,7 @@ requests: 8004800 (5644918 to 10364682)
 failures: 4800 (3389 to 6211)
 draws: 40
 ```
-At odds that aren't certain:
+A tally that's merged at odds that aren't certain is called a *kept tally*. At such odds:
 - **The whole tally is one draw,** as a bundle is, since one decision kept all of its events. So a roll-up of such tallies needs at least 30 that have a label before it's reliable, however many events each holds. Give each its own merge: tallies that were merged first count as having been kept together.
 - A label that it recorded is never exact in the receiver.
 - Each of the longest odds that it declared, as its default or for a label, is first lengthened by the merge's. So a host's "always kept" becomes the merge's own odds. Declarations then combine as usual.
@@ -172,20 +203,44 @@ At odds that aren't certain:
 
 **So always keep an unusual tally, such as one with many failures, and merge it at certain odds.** The count is then a reliable 25000 (24070 to 25930). Decide what's unusual from the tally itself, before you sample the rest.
 
-## Method and cost
+## How answers are judged
 Totals use the Horvitz–Thompson estimator, which assumes that each decision to keep something was independent of the others. Ranges use the normal approximation, at 95% by default, and a ratio's error is first-order. Effective draws are (Σv)² / Σv², where v is the variance that each draw adds (Welch–Satterthwaite).
 
+### Too few draws
+If anything in a total was sampled, only the draws that add to its error count. They can be worth far fewer effective draws: 5,000 events kept at 99 in 100 and one kept at 1 in 1000 are 5,001 draws, but 1 effective draw. Uneven values also take more draws. An average needs about 100 if they're bell-shaped, 300 if they're exponential, and thousands if they have a long tail.
+
+An average or a ratio has too few draws, or is dominated, if either of its totals is. It also has too few if its own error comes from too few, as the rate of 199 successes in 200 does.
+
+### Missed events
+`:may_have_missed_events` only concerns labels whose longest odds are declared and aren't certain. It marks the label's count, sum and average, and any ratio that uses the label. A ratio of two labels' counts also gets it if one more such event, with only the numerator's label or only the denominator's, would leave the ratio's own error with too few effective draws. That catches a failure rate or a success rate whose failures at the longest odds were all dropped. **An average, or a ratio with a sum, doesn't get this second check,** since a missed event could have any value. So it can be reliable and wrong when both of its totals are sound. The imagined event changes no number in any answer.
+
+### Changing the standards
+To change the defaults, write `Tally.new(Standards { confidence: 0.99, min_draws: 100, max_heavy_share: 0.1 })`. The ranges of the fields of `Standards` are checked at run time, and a value outside them panics.
+
+The minimum for effective draws is `min_draws` too, unless you give `min_effective_draws`. Each has to be at least 2. `Standards { min_effective_draws: 10 }` marks fewer averages of skewed values, such as latencies, and still asks for 30 draws. **But lowering it lets a reliable answer's error rest on only that many.** Such a range is often too narrow, most of all when the sample missed a long tail, so it holds the truth less often than it should. `:may_have_missed_events` goes by the same minimum, so it's given less often too.
+
+## Limits
 In these cases a range holds the truth less often than it should, even if the answer is called reliable:
 - **The sample missed a whole kind of event,** such as all of a label's events that had long odds. Declaring those odds guards against that, while `declare_sampled` only catches it if the label's other events were certain. **But declared odds can't foresee a dropped huge value, or a large bundle or tally,** or a value that's unlike all that were kept. So ask for a success or failure rate as a ratio of counts, and not as an average or a sum of ones and zeros.
 - A ratio's denominator is a sum of gains and losses, and is within a few standard errors of zero.
 - The odds are so near to certain that less than one event is likely to have been dropped.
+- You picked the label out because its answer was reliable, as "Asking" warns.
+- The range is narrower than a float's last digit. One certain value of 4e18, and 100 values of 1 kept at 1 in 2, give a reliable sum whose value and both ends are all 4e18, though the estimate should be 200 more. This takes a total about 1e16 times its error.
 
-A tally keeps no events. It takes under 1 KB for each label, and about 600 bytes more for each denominator that the label is sampled with. In a certain bundle, that only concerns the labels of thinned events. In bench/main.stet, one core records over 2 million events a second.
+`add_bundle` doesn't support bundles that are sampled within a sampled bundle. Record the smaller ones in a tally of their own, and merge it at the larger one's odds. Or, if all of the larger one's events are in smaller ones with the same odds, you can pass it at the combined odds, and the estimates will be right. **But use only the ranges of counts, and of sums with no negative values,** which will be too wide. Other ranges can be far too narrow, with no warning.
 
-A saved tally takes about as many bytes as it does in memory. Merging, saving and loading each take a microsecond or two for each label, however many events were recorded. Over a run of merges, only the labels that come in count, whatever is declared and however many the receiver holds. A merge at uncertain odds takes about three times as long with one denominator, and makes a scaled copy of the other tally while it works. It samples each of that tally's labels with every denominator that the tally recorded, so its time and size go by the number of labels times the number of those denominators.
+A label holds at most 2^63 - 1 draws, and an exact total that fits in 128 bits. `add` and `add_bundle` panic past either limit. Only merging the same events over and over gets that far.
 
-## What's proved
-These hold for any calls in any order, including those that are refused, and through any saving, loading and merging (proved.stet). "Sampled" goes by the odds that the tally was given, since it can't see what was dropped. A "kept tally" is one that was merged at uncertain odds.
+## Speed and size
+Recording speed depends on the machine. On the owner's, one core records about 1.2 million single events a second. To time yours, run `stet build bench/main.stet -o tmp/bench`, and then tmp/bench.
+
+A saved tally takes under 1 KB for each label, and about 770 bytes more for each denominator that the label is sampled with. So a sampled bundle costs its labels times its denominators. In a certain bundle, that only concerns the labels of thinned events. A tally takes about as many bytes in memory as it does saved.
+
+Merging, saving and loading each take a microsecond or two for each label, however many events were recorded. Over a run of merges, only the labels that come in count, whatever is declared and however many the receiver holds. A merge at uncertain odds takes about three times as long with one denominator, and makes a scaled copy of the other tally while it works. It samples each of that tally's labels with every denominator that the tally recorded, so its time and size go by the number of labels times the number of those denominators.
+
+## What's proved and what's tested
+### Proved
+These hold for any calls in any order, including those that are refused, and through any saving, loading and merging (proved.stet). "Sampled" goes by the odds that the tally was given, since it can't see what was dropped.
 
 Exact totals:
 - A label's count, and its sum of `:whole` values, are exact and have zero error if none of its events was sampled, and no declaration says that they may be. A label with no events is exactly 0 only if it's declared certain, or nothing in the tally was sampled.
@@ -211,6 +266,7 @@ Merging and saving:
 - Every tally loads as the very same value that was saved. Its bytes are refused if they're cut short, followed by more, or changed in any one byte.
 - No bytes make loading panic. But forged bytes can load, and nothing above is promised of that tally's answers.
 
+### Only tested
 The proofs stop at floating-point arithmetic, so the rest is only tested:
 - **How many effective draws a sampled answer has, and so whether it's called reliable.** The proofs only put them between 1 and its draws. Tests check both sides of the minimum, on uneven odds and values, rare failures and extreme sizes.
 - **That `:may_have_missed_events` is given just when it should be,** and which of two uncertain odds is the longer. Simulations also check that counts and rates are seldom both reliable and wrong when few events are kept at the longest odds.
@@ -221,6 +277,9 @@ The proofs stop at floating-point arithmetic, so the rest is only tested:
 - That rounding doesn't build up is checked on long runs of draws at uneven odds, on long runs of merges, and on large whole numbers that cancel. That a ratio's error doesn't depend on the order is checked with values from 1e-300 to 1e149.
 - That a zero, or a draw whose values cancel, adds nothing to a sum's error is checked at chances down to 1e-300, through up to four stages.
 - That small merges take no longer in a large tally is timed, with each kind of declaration. That thinning in a certain bundle adds no cost for its other labels is timed for 1,000 denominators, and checked by saved size on generated bundles.
-- Overflow, the scale of each kind of odds, whether a `probability` is certain, printing, which reason loading gives, the size of a saved tally, loading one that an earlier release saved, and telling whether a `:real` is whole, have example tests.
+- Overflow, the scale of each kind of odds, whether a `probability` is certain, printing, which reason loading gives, the size of a saved tally, loading one that an earlier release saved, saving the same bytes as it did, and telling whether a `:real` is whole, have example tests.
 
-The ranges of the fields of `Standards` are checked at run time, and a value outside them panics.
+## Working on the package
+sampled.stet has the public calls, and tally/ has the rest of that module. core/ has the arithmetic and the saved format. proved.stet states the promises above. tests/ has the tests of the public calls, filed by subject, and test/ has scripts that time the package and run this page's examples. NOTES.md lists the rules that a change has to keep.
+
+To check a change, run `stet prove --thorough`, and then `stet test --thorough --scripts`.
